@@ -1,0 +1,20 @@
+# Notes
+
+## Open questions about the spec
+- **May an item keep a number that is now reserved?** The spec doesn't say. Here it may not: such an
+  item is moved, and if it's locked, the request is refused. The other reading is that a reserved
+  number is just never handed out.
+- **May one item be given the number that another has just given up?** Here it may, since forbidding
+  that would sometimes change more items, or refuse a request that has a valid numbering.
+
+## Rules that must always hold
+1. My numbers rise along the list, at least the spacing apart.
+2. Every number is in my range, and none is reserved.
+3. A locked number never changes.
+4. No valid numbering changes fewer of my items.
+5. I'm refused only if no valid numbering exists, and I'm told a stretch that really has too little
+   room.
+6. I get only real changes: one for each item whose number is new or different, and no others.
+
+## Other rules
+- An old number that is out of range, repeated or out of order isn't an error. Its item just moves.
