@@ -1,0 +1,57 @@
+import random
+import renumber { Item, NoRoom, Rules }
+import ./model
+
+fn expect_agreement(items: [Item], rules: Rules) {
+  fewest = model.fewest_changes(items, rules)
+  changes = renumber.plan(items, rules) catch _ {
+    expect fewest is none
+    return
+  }
+
+  expect changes.size == fewest
+  expect model.is_valid(items, rules, model.apply(items, changes))
+  for at, change in changes {
+    expect change.from == model.old_number(items[change.index]) and change.from != change.to
+    expect at == 0 or changes[at - 1].index < change.index
+  }
+}
+
+test "every list of up to four items in a small range agrees with the model" {
+  var choices: List<Item> = [:new]
+  for number in 0..=6 { choices.push(:numbered(number)) }
+
+  rules = Rules { low: 1, high: 5, spacing: each(1, 2) }
+  for size in 0..=4 {
+    for code in 0..choices.size.pow(size) {
+      items = List.filled_by(size, at => choices[code / choices.size.pow(at) % choices.size])
+      expect_agreement(items, rules)
+    }
+  }
+}
+
+// Old numbers roughly rise, so that many can stay and they compete for room.
+fn random_request(edit rng: random.Rng, low: Int) -> (List<Item>, Rules) {
+  width = 1 + rng.below(60)
+  spacing = 1 + rng.below(4)
+  size = rng.below(min(width / spacing + 3, 16))
+  var items = List<Item>()
+  for index in 0..size {
+    nearby = (index * width / size + rng.below(9) - 4).clamp(0, width - 1)
+    items.push(match rng.below(10) {
+      0 | 1 => :new
+      2 | 3 => :numbered(low + rng.below(width))
+      else => :numbered(low + nearby)
+    })
+  }
+
+  (items, Rules { low, high: low + (width - 1), spacing })
+}
+
+test "random requests agree with the model, even at the ends of Int" (seed: u64) {
+  var rng = random.new(seed)
+  for low in [1, -30, Int.min_value(), Int.max_value() - 59] {
+    (items, rules) = random_request(edit rng, low)
+    expect_agreement(items, rules)
+  }
+}

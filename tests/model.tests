@@ -1,0 +1,47 @@
+// A slow, plain version of the spec, which calls nothing of the package's.
+
+import renumber { Change, Item, Rules }
+
+pub fn old_number(item: Item) -> Int? {
+  if item is :numbered(number) { number } else { none }
+}
+
+fn may_have(_item: Item, number: Int, rules: Rules) -> Bool { rules.low <= number <= rules.high }
+
+pub fn is_valid(items: [Item], rules: Rules, numbers: [Int]) -> Bool {
+  if numbers.size != items.size { return false }
+  for index, number in numbers {
+    if not may_have(items[index], number, rules) { return false }
+    if index > 0 and i128(number) - numbers[index - 1] < rules.spacing { return false }
+  }
+
+  true
+}
+
+// Tries every number for every item. Returns none if no numbering is valid.
+pub fn fewest_changes(items: [Item], rules: Rules) -> Int? {
+  if items.is_empty() { return 0 }
+
+  // Each number that the latest item can have, with the fewest changes that get there.
+  var ways = List<(Int, Int)>()
+  for index, item in items {
+    var next_ways = List<(Int, Int)>()
+    for number in rules.low..=rules.high {
+      if not may_have(item, number, rules) { continue }
+      earlier = ways.filter(way => i128(number) - way.0 >= rules.spacing).map(way => way.1)
+      changes = if index == 0 { 0 } else { earlier.min() else continue }
+      next_ways.push((number, changes + Int(old_number(item) != number)))
+    }
+
+    ways = next_ways
+  }
+
+  ways.map(way => way.1).min()
+}
+
+// Returns each item's number once the changes have been made.
+pub fn apply(items: [Item], changes: [Change]) -> List<Int> {
+  var numbers = items.map(old_number)
+  for change in changes { numbers[change.index] = change.to }
+  numbers.map(number => number else panic("a new item got no number"))
+}
