@@ -18,3 +18,6 @@
 
 ## Other rules
 - An old number that is out of range, repeated or out of order isn't an error. Its item just moves.
+- A lock on a number that no item may have is refused as a stretch of that one item, with no room.
+- If several stretches have too little room, only the first that is found is named.
+- A range whose `low` is above its `high` holds nothing. An empty list is never refused.

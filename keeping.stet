@@ -5,7 +5,7 @@
 // longest increasing subsequence, with "leaves room for" in place of "is less than".
 
 import ./packing { Packing }
-import ./renumber { Item, NoRoom }
+import ./renumber { Cause, Item, NoRoom }
 
 // A place that items are packed upward from: a kept item, or the start of the list and the range.
 type Anchor { index: Size, number: Int }
@@ -23,8 +23,9 @@ pub fn keep_most(items: [Item], packing: Packing) -> List<Int> fails NoRoom {
   if items.is_empty() { return [] }
   start = Anchor { index: 0, number: packing.rules.low }
 
-  // Of the chains that keep k numbers, ends[k] is the end of the one that leaves the most room.
-  // A longer chain never leaves more room than a shorter one.
+  // ends[0] is the latest lock, or else the start. Of the chains that keep k more numbers after it,
+  // ends[k] is the end of the one that leaves the most room. A longer chain never leaves more room
+  // than a shorter one.
   var ends: List<Anchor> = [start]
 
   // For each item that has ended a chain, the anchor before it in that chain.
@@ -32,16 +33,33 @@ pub fn keep_most(items: [Item], packing: Packing) -> List<Int> fails NoRoom {
 
   for index, item in items {
     number = item.number() else continue
-    if not packing.allows(number) { continue }
-    fitting = count_fitting(ends, index, number, packing)
-    if fitting == 0 { continue }
-    previous[index] = ends[fitting - 1]
     anchor = Anchor { index, number }
-    if fitting == ends.size { ends.push(anchor) } else { ends[fitting] = anchor }
+    if not packing.allows(number) {
+      if item is :locked(_) { fail forbidden_lock(anchor) }
+      continue
+    }
+
+    fitting = count_fitting(ends, index, number, packing)
+    if fitting == 0 {
+      if item is :locked(_) { fail crowded(ends[0], index, number, packing) }
+      continue
+    }
+
+    previous[index] = ends[fitting - 1]
+    if item is :locked(_) {
+      ends = [anchor]
+    } else if fitting == ends.size {
+      ends.push(anchor)
+    } else {
+      ends[fitting] = anchor
+    }
   }
 
   fitting = count_fitting(ends, items.size - 1, packing.rules.high, packing)
-  if fitting == 0 { fail NoRoom {} }
+  if fitting == 0 {
+    fail crowded(ends[0], items.size - 1, packing.rules.high, packing)
+  }
+
   pack_chain(ends[fitting - 1], previous, packing)
 }
 
@@ -59,4 +77,28 @@ fn pack_chain(end: Anchor, previous: [Anchor], packing: Packing) -> List<Int> {
   }
 
   numbers
+}
+
+// Describes a lock on a number that no item may have.
+fn forbidden_lock(lock: Anchor) -> NoRoom {
+  Anchor { index, number } = lock
+  NoRoom {
+    first: index,
+    last: index,
+    low: number,
+    high: number,
+    room: 0,
+    cause: :lock_out_of_range,
+  }
+}
+
+// Describes the stretch from an anchor to the item at `last`, which can't go above `high`.
+fn crowded(from: Anchor, last: Size, high: Int, packing: Packing) -> NoRoom {
+  var room = 0
+  while packing.lowest(from.number, room) <= high { room += 1 }
+
+  // Both ends are in the range unless it's empty, so only two locks can be the wrong way round.
+  is_reversed = from.number > high and packing.rules.low <= packing.rules.high
+  cause: Cause = if is_reversed { :locks_out_of_order } else { :too_many_items }
+  NoRoom { first: from.index, last, low: from.number, high, room, cause }
 }

@@ -6,13 +6,13 @@ pub module
 import ./keeping
 import ./packing { Packing }
 
-// An entry of the list, with the number that it has now.
-pub type Item = new | numbered(Int)
+// An entry of the list, with the number that it has now. A locked number never changes.
+pub type Item = new | numbered(Int) | locked(Int)
 
 pub fn Item.number(self) -> Int? {
   match self {
     :new => none
-    :numbered(number) => number
+    :numbered(number) | :locked(number) => number
   }
 }
 
@@ -30,9 +30,32 @@ pub data Rules {
 // Gives the item at `index` the number `to`. `from` is none for a new item.
 pub data Change { index: Size, from: Int?, to: Int }
 
-pub data NoRoom {}
+// Why a request is impossible: the items from index `first` to `last` need numbers from `low` to
+// `high`, and the rules leave room there for only `room` of them. All four ends are included. Each
+// end of the stretch is a locked item, or else an end of the list and of the range.
+pub data NoRoom { first: Size, last: Size, low: Int, high: Int, room: Size, cause: Cause }
 
-// Returns the fewest changes that give the items valid numbers, in the order of the list.
+pub type Cause = too_many_items | locks_out_of_order | lock_out_of_range
+
+NoRoom is Shown {
+  fn text(self) -> Text {
+    match @cause {
+      :too_many_items => {
+        which = if @first == @last { "item {@first}" } else { "items {@first} to {@last}" }
+        "no room for {which}: the numbers from {@low} to {@high} can hold {@room}, not {@needed()}"
+      }
+      :locks_out_of_order =>
+        "item {@first} is locked at {@low}, but the later item {@last} at {@high}"
+      :lock_out_of_range => "item {@first} is locked at {@low}, which is out of range"
+    }
+  }
+}
+
+// How many items the stretch has, counting any locked ones at its ends.
+pub fn NoRoom.needed(self) -> Int { @last - @first + 1 }
+
+// Returns the fewest changes that give the items valid numbers, in the order of the list. If no
+// numbering is valid, it fails with the first stretch that it finds to have too little room.
 pub fn plan(items: [Item], rules: Rules) -> List<Change> fails NoRoom {
   packing = Packing.new(rules)
   changes_between(items, keeping.keep_most(items, packing))

@@ -35,3 +35,51 @@ test "the range and the spacing can be as large as an Int" {
   expect changed_indexes([:new, :numbered(0), :new], rules) == [0, 2]
   expect plan([:new, :new, :new, :new], rules) fails NoRoom { .. }
 }
+
+test "a locked number stays, even if that changes every other item" {
+  items: List<Item> = [:locked(40), :numbered(10), :numbered(20), :numbered(30)]
+  expect changed_indexes(items, Rules { low: 1, high: 99 }) == [1, 2, 3]
+}
+
+fn refusal(items: [Item], rules: Rules) -> Text {
+  _ = plan(items, rules) catch stretch { return "{stretch}" }
+  "accepted"
+}
+
+test "a refusal names the stretch between two locks" {
+  items: List<Item> = [:new, :locked(10), :new, :numbered(11), :locked(12), :new]
+  rules = Rules { low: 1, high: 99 }
+  expect plan(items, rules) fails NoRoom {
+    first: 1,
+    last: 4,
+    low: 10,
+    high: 12,
+    room: 3,
+    cause: :too_many_items,
+  }
+
+  expect refusal(items, rules)
+    == "no room for items 1 to 4: the numbers from 10 to 12 can hold 3, not 4"
+}
+
+test "a refusal names a stretch at either end of the list" {
+  rules = Rules { low: 1, high: 99 }
+  expect refusal([:new, :locked(1), :new], rules)
+    == "no room for items 0 to 1: the numbers from 1 to 1 can hold 1, not 2"
+  expect refusal([:new, :locked(98), :new, :new], rules)
+    == "no room for items 1 to 3: the numbers from 98 to 99 can hold 2, not 3"
+}
+
+test "a range whose ends are the wrong way round holds nothing" {
+  expect refusal([:new], Rules { low: 5, high: 4 })
+    == "no room for item 0: the numbers from 5 to 4 can hold 0, not 1"
+}
+
+test "a refusal says what is wrong with the locks" {
+  rules = Rules { low: 1, high: 99, spacing: 5 }
+  expect refusal([:locked(50), :new, :locked(40)], rules)
+    == "item 0 is locked at 50, but the later item 2 at 40"
+  expect refusal([:new, :locked(100)], rules) == "item 1 is locked at 100, which is out of range"
+  expect refusal([:locked(50), :locked(54)], rules)
+    == "no room for items 0 to 1: the numbers from 50 to 54 can hold 1, not 2"
+}

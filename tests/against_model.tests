@@ -4,8 +4,9 @@ import ./model
 
 fn expect_agreement(items: [Item], rules: Rules) {
   fewest = model.fewest_changes(items, rules)
-  changes = renumber.plan(items, rules) catch _ {
+  changes = renumber.plan(items, rules) catch stretch {
     expect fewest is none
+    expect_too_little_room(items, rules, stretch)
     return
   }
 
@@ -17,9 +18,23 @@ fn expect_agreement(items: [Item], rules: Rules) {
   }
 }
 
+fn expect_too_little_room(items: [Item], rules: Rules, stretch: NoRoom) {
+  NoRoom { first, last, low, high, room, cause } = stretch
+  expect items[first] == :locked(low) or (first == 0 and low == rules.low)
+  expect items[last] == :locked(high) or (last == items.size - 1 and high == rules.high)
+  expect room < stretch.needed() and stretch.needed() == items[first..=last].size
+  expect model.fits(room, low, high, rules) and not model.fits(room + 1, low, high, rules)
+  expect match cause {
+    :too_many_items => low <= high
+    :locks_out_of_order =>
+      items[first] == :locked(low) and items[last] == :locked(high) and low > high
+    :lock_out_of_range => items[first] == :locked(low) and not (rules.low <= low <= rules.high)
+  }
+}
+
 test "every list of up to four items in a small range agrees with the model" {
   var choices: List<Item> = [:new]
-  for number in 0..=6 { choices.push(:numbered(number)) }
+  for number in 0..=6 { choices.append([:numbered(number), :locked(number)]) }
 
   rules = Rules { low: 1, high: 5, spacing: each(1, 2) }
   for size in 0..=4 {
@@ -41,6 +56,7 @@ fn random_request(edit rng: random.Rng, low: Int) -> (List<Item>, Rules) {
     items.push(match rng.below(10) {
       0 | 1 => :new
       2 | 3 => :numbered(low + rng.below(width))
+      4 => :locked(low + nearby)
       else => :numbered(low + nearby)
     })
   }

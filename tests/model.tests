@@ -3,10 +3,13 @@
 import renumber { Change, Item, Rules }
 
 pub fn old_number(item: Item) -> Int? {
-  if item is :numbered(number) { number } else { none }
+  if item is :numbered(number) | :locked(number) { number } else { none }
 }
 
-fn may_have(_item: Item, number: Int, rules: Rules) -> Bool { rules.low <= number <= rules.high }
+fn may_have(item: Item, number: Int, rules: Rules) -> Bool {
+  if item is :locked(locked) and locked != number { return false }
+  rules.low <= number <= rules.high
+}
 
 pub fn is_valid(items: [Item], rules: Rules, numbers: [Int]) -> Bool {
   if numbers.size != items.size { return false }
@@ -37,6 +40,12 @@ pub fn fewest_changes(items: [Item], rules: Rules) -> Int? {
   }
 
   ways.map(way => way.1).min()
+}
+
+// Whether `count` unlocked items can all have valid numbers from `low` to `high`.
+pub fn fits(count: Size, low: Int, high: Int, rules: Rules) -> Bool {
+  narrowed = Rules { ..rules, low: max(low, rules.low), high: min(high, rules.high) }
+  fewest_changes(List.filled(count, Item.new), narrowed) is not none
 }
 
 // Returns each item's number once the changes have been made.
