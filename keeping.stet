@@ -35,7 +35,7 @@ pub fn keep_most(items: [Item], packing: Packing) -> List<Int> fails NoRoom {
     number = item.number() else continue
     anchor = Anchor { index, number }
     if not packing.allows(number) {
-      if item is :locked(_) { fail forbidden_lock(anchor) }
+      if item is :locked(_) { fail forbidden_lock(anchor, packing) }
       continue
     }
 
@@ -80,16 +80,10 @@ fn pack_chain(end: Anchor, previous: [Anchor], packing: Packing) -> List<Int> {
 }
 
 // Describes a lock on a number that no item may have.
-fn forbidden_lock(lock: Anchor) -> NoRoom {
+fn forbidden_lock(lock: Anchor, packing: Packing) -> NoRoom {
   Anchor { index, number } = lock
-  NoRoom {
-    first: index,
-    last: index,
-    low: number,
-    high: number,
-    room: 0,
-    cause: :lock_out_of_range,
-  }
+  cause: Cause = if packing.is_reserved(number) { :lock_reserved } else { :lock_out_of_range }
+  NoRoom { first: index, last: index, low: number, high: number, room: 0, cause }
 }
 
 // Describes the stretch from an anchor to the item at `last`, which can't go above `high`.

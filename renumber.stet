@@ -25,6 +25,8 @@ pub data Rules {
   high: Int,
   // The least difference between the numbers of two neighbors.
   spacing: Spacing = 1,
+  // Numbers that no item may end up with, in any order. They need no spacing around them.
+  reserved: List<Int> = [],
 }
 
 // Gives the item at `index` the number `to`. `from` is none for a new item.
@@ -35,7 +37,7 @@ pub data Change { index: Size, from: Int?, to: Int }
 // end of the stretch is a locked item, or else an end of the list and of the range.
 pub data NoRoom { first: Size, last: Size, low: Int, high: Int, room: Size, cause: Cause }
 
-pub type Cause = too_many_items | locks_out_of_order | lock_out_of_range
+pub type Cause = too_many_items | locks_out_of_order | lock_out_of_range | lock_reserved
 
 NoRoom is Shown {
   fn text(self) -> Text {
@@ -47,6 +49,7 @@ NoRoom is Shown {
       :locks_out_of_order =>
         "item {@first} is locked at {@low}, but the later item {@last} at {@high}"
       :lock_out_of_range => "item {@first} is locked at {@low}, which is out of range"
+      :lock_reserved => "item {@first} is locked at {@low}, which is reserved"
     }
   }
 }

@@ -83,3 +83,25 @@ test "a refusal says what is wrong with the locks" {
   expect refusal([:locked(50), :locked(54)], rules)
     == "no room for items 0 to 1: the numbers from 50 to 54 can hold 1, not 2"
 }
+
+test "a reserved number takes up room" {
+  items: List<Item> = [:numbered(10), :new, :numbered(12), :numbered(14)]
+  expect changed_indexes(items, Rules { low: 10, high: 14 }) == [1]
+  expect changed_indexes(items, Rules { low: 10, high: 14, reserved: [11] }) == [1, 2]
+}
+
+test "a reserved number needs no spacing around it" {
+  rules = Rules { low: 1, high: 99, spacing: 10, reserved: [11, 15, 19] }
+  expect changed_indexes(numbered([10, 20]), rules) == []
+}
+
+test "an item moves off a reserved number, and is refused if it's locked there" {
+  rules = Rules { low: 1, high: 99, reserved: [13] }
+  expect changed_indexes(numbered([10, 13, 20]), rules) == [1]
+  expect refusal([:new, :locked(13)], rules) == "item 1 is locked at 13, which is reserved"
+}
+
+test "reserved numbers may be unsorted, repeated or out of range" {
+  rules = Rules { low: 1, high: 4, reserved: [9, 3, 1, 3, -7] }
+  expect plan([:new, :new], rules).map(change => change.to) == [2, 4]
+}

@@ -29,6 +29,7 @@ fn expect_too_little_room(items: [Item], rules: Rules, stretch: NoRoom) {
     :locks_out_of_order =>
       items[first] == :locked(low) and items[last] == :locked(high) and low > high
     :lock_out_of_range => items[first] == :locked(low) and not (rules.low <= low <= rules.high)
+    :lock_reserved => items[first] == :locked(low) and rules.reserved.has(low)
   }
 }
 
@@ -36,7 +37,7 @@ test "every list of up to four items in a small range agrees with the model" {
   var choices: List<Item> = [:new]
   for number in 0..=6 { choices.append([:numbered(number), :locked(number)]) }
 
-  rules = Rules { low: 1, high: 5, spacing: each(1, 2) }
+  rules = Rules { low: 1, high: 5, spacing: each(1, 2), reserved: each([], [3], [4, 1]) }
   for size in 0..=4 {
     for code in 0..choices.size.pow(size) {
       items = List.filled_by(size, at => choices[code / choices.size.pow(at) % choices.size])
@@ -49,7 +50,8 @@ test "every list of up to four items in a small range agrees with the model" {
 fn random_request(edit rng: random.Rng, low: Int) -> (List<Item>, Rules) {
   width = 1 + rng.below(60)
   spacing = 1 + rng.below(4)
-  size = rng.below(min(width / spacing + 3, 16))
+  reserved = List.filled_by(rng.below(1 + width / (1 + rng.below(4))), _ => low + rng.below(width))
+  size = rng.below(min((width - reserved.size / 2) / spacing + 3, 16))
   var items = List<Item>()
   for index in 0..size {
     nearby = (index * width / size + rng.below(9) - 4).clamp(0, width - 1)
@@ -61,7 +63,7 @@ fn random_request(edit rng: random.Rng, low: Int) -> (List<Item>, Rules) {
     })
   }
 
-  (items, Rules { low, high: low + (width - 1), spacing })
+  (items, Rules { low, high: low + (width - 1), spacing, reserved })
 }
 
 test "random requests agree with the model, even at the ends of Int" (seed: u64) {

@@ -8,7 +8,7 @@ pub fn old_number(item: Item) -> Int? {
 
 fn may_have(item: Item, number: Int, rules: Rules) -> Bool {
   if item is :locked(locked) and locked != number { return false }
-  rules.low <= number <= rules.high
+  rules.low <= number <= rules.high and not rules.reserved.has(number)
 }
 
 pub fn is_valid(items: [Item], rules: Rules, numbers: [Int]) -> Bool {
