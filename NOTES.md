@@ -21,3 +21,5 @@
 - A lock on a number that no item may have is refused as a stretch of that one item, with no room.
 - If several stretches have too little room, only the first that is found is named.
 - A range whose `low` is above its `high` holds nothing. An empty list is never refused.
+- New numbers are spread through the gaps at the ends of the list too, so an item appended after 30
+  in a range up to 999 gets 500, and not 40.

@@ -2,11 +2,24 @@
 
 import ./renumber { Rules }
 
-pub type Packing { pub readonly rules: Rules, reserved: Set<Int> }
+// `reserved` has the rules' reserved numbers in ascending order, with no repeats.
+pub type Packing { pub readonly rules: Rules, reserved: List<Int> }
 
-pub fn Packing.new(rules: Rules) -> Packing { Packing { rules, reserved: Set.of(rules.reserved) } }
+pub fn Packing.new(rules: Rules) -> Packing {
+  var reserved = rules.reserved.sorted()
+  reserved.dedup()
+  Packing { rules, reserved }
+}
 
-pub fn Packing.is_reserved(self, number: Int) -> Bool { @reserved.has(number) }
+pub fn Packing.is_reserved(self, number: Int) -> Bool {
+  @reserved.get(@reserved.partition_point(other => other < number)) == number
+}
+
+// The reserved numbers from `low` to `high`, in ascending order.
+pub fn Packing.reserved_between(self, low: i128, high: i128) -> [Int] {
+  rest = @reserved[@reserved.partition_point(number => number < low)..]
+  rest[..rest.partition_point(number => number <= high)]
+}
 
 pub fn Packing.allows(self, number: Int) -> Bool {
   @rules.low <= number <= @rules.high and not @is_reserved(number)

@@ -5,6 +5,7 @@ pub module
 
 import ./keeping
 import ./packing { Packing }
+import ./spreading
 
 // An entry of the list, with the number that it has now. A locked number never changes.
 pub type Item = new | numbered(Int) | locked(Int)
@@ -61,7 +62,9 @@ pub fn NoRoom.needed(self) -> Int { @last - @first + 1 }
 // numbering is valid, it fails with the first stretch that it finds to have too little room.
 pub fn plan(items: [Item], rules: Rules) -> List<Change> fails NoRoom {
   packing = Packing.new(rules)
-  changes_between(items, keeping.keep_most(items, packing))
+  var numbers = keeping.keep_most(items, packing)
+  spreading.spread(items, edit numbers, packing)
+  changes_between(items, numbers)
 }
 
 fn changes_between(items: [Item], numbers: [Int]) -> List<Change> {

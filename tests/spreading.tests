@@ -1,0 +1,91 @@
+import renumber { Item, Rules }
+
+fn fresh(count: Size, rules: Rules) -> List<Int> {
+  renumber.plan(List.filled(count, Item.new), rules).map(change => change.to)
+}
+
+// The numbers that new items get between two locks.
+fn between(below: Int, count: Size, above: Int, spacing: Int = 1) -> List<Int> {
+  var items: List<Item> = [:locked(below)]
+  items.grow_by(count, :new)
+  items.push(:locked(above))
+  renumber.plan(items, Rules { low: below, high: above, spacing }).map(change => change.to)
+}
+
+test "one new item takes the roundest number in the middle half of its gap" {
+  expect between(10, 1, 20) == [15]
+  expect between(12, 1, 20) == [15]
+  expect between(90, 1, 130) == [100]
+  expect between(99, 1, 200) == [150]
+  expect between(10, 1, 14) == [12]
+  expect between(-20, 1, -10) == [-15]
+  expect between(-7, 1, 12) == [0]
+}
+
+test "several new items are spread through their gap" {
+  expect between(10, 2, 20) == [13, 17]
+  expect between(10, 4, 20) == [12, 14, 16, 18]
+  expect between(0, 2, 100) == [30, 70]
+  expect between(100, 4, 200) == [120, 140, 160, 180]
+  expect between(10, 3, 14) == [11, 12, 13]
+}
+
+test "a new list is spread through the whole range" {
+  expect fresh(1, Rules { low: 1, high: 999 }) == [500]
+  expect fresh(4, Rules { low: 1, high: 999 }) == [200, 400, 600, 800]
+  expect fresh(9, Rules { low: 1, high: 999 }) == List.filled_by(9, at => 100 * (at + 1))
+}
+
+test "numbers are round even when the spacing leaves little choice" {
+  expect fresh(10, Rules { low: 1, high: 100, spacing: 10 })
+    == List.filled_by(10, at => 10 * (at + 1))
+  expect between(3, 2, 41, spacing: 10) == [20, 30]
+  expect between(3, 2, 38, spacing: 10) == [15, 25]
+  expect between(3, 2, 33, spacing: 10) == [13, 23]
+}
+
+test "a reserved round number is passed over for the next best" {
+  expect fresh(1, Rules { low: 1, high: 999, reserved: [500] }) == [400]
+  expect fresh(1, Rules { low: 1, high: 999, reserved: [400, 500] }) == [600]
+}
+
+test "items don't pile up at the edges of a reserved block" {
+  reserved = List.filled_by(800, at => 101 + at)
+  expect fresh(4, Rules { low: 1, high: 999, reserved }) == [40, 80, 920, 960]
+}
+
+test "the widest range has round numbers too" {
+  rules = Rules { low: Int.min_value(), high: Int.max_value() }
+  expect fresh(3, rules) == [-5_000_000_000_000_000_000, 0, 5_000_000_000_000_000_000]
+}
+
+test "with nothing reserved, neighbors are at least half an even step apart" (
+  below: i16,
+  count: u8,
+  slack: u16,
+  extra_spacing: u8,
+) {
+  spacing = 1 + Int(extra_spacing)
+  steps = Int(count) + 1
+  above = below + steps * spacing + slack
+  numbers = [Int(below)] + between(below, count, above, spacing) + [above]
+  for at in 1..numbers.size {
+    expect 2 * steps * (numbers[at] - numbers[at - 1]) >= above - below
+  }
+}
+
+// 0 is the roundest number of all, and then come 500, 100, 50 and so on.
+fn roundness(number: Int) -> Int { [5, 10, 50, 100, 500].count(unit => number % unit == 0) }
+
+test "no number in the middle half of a gap is rounder than the one chosen" {
+  for below in -60..60 {
+    for above in below + 2..below + 130 {
+      chosen = between(below, 1, above)[0]
+      for other in below..above {
+        if 4 * min(other - below, above - other) >= above - below {
+          expect roundness(other) <= roundness(chosen)
+        }
+      }
+    }
+  }
+}
