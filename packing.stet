@@ -1,14 +1,37 @@
 // Works out where items land when they're packed together as tightly as the rules allow.
+//
+// Packed items are exactly one spacing apart, so they stay in one lane, which is their remainder
+// when divided by the spacing. That lasts until one would land on a reserved number. It then tries
+// the number above, and the rest follow it into that lane. What happens from there depends only on
+// the reserved number, so it's worked out once for each, with shortcuts that pass many at a time.
 
-import ./renumber { Rules }
+import ./renumber { Rules, Spacing }
 
-// `reserved` has the rules' reserved numbers in ascending order, with no repeats.
-pub type Packing { pub readonly rules: Rules, reserved: List<Int> }
+pub type Packing {
+  pub readonly rules: Rules,
+  // The rules' reserved numbers in ascending order, with no repeats.
+  reserved: List<Int>,
+  // The same numbers, in order of their lanes, and ascending in each lane.
+  obstacles: List<Obstacle>,
+  // Where packing goes from just above each of `reserved`, or none if it hits no other.
+  exits: List<Exit?>,
+}
+
+type Obstacle { lane: Int, number: Int, index: Size }
+
+// After `steps` items have been placed, the next would land on reserved[index].
+type Hit { index: Size, steps: i128 }
+
+// `next` is the very next hit, and `far` is the one that is 2^level - 1 hits on. These are
+// skew-binary jump pointers, which reach any later hit in a logarithmic number of jumps.
+type Exit { next: Hit, far: Hit, level: Size }
 
 pub fn Packing.new(rules: Rules) -> Packing {
   var reserved = rules.reserved.sorted()
   reserved.dedup()
-  Packing { rules, reserved }
+  obstacles = sort_into_lanes(reserved, rules.spacing)
+  exits = find_exits(reserved, obstacles, rules.spacing)
+  Packing { rules, reserved, obstacles, exits }
 }
 
 pub fn Packing.is_reserved(self, number: Int) -> Bool {
@@ -26,15 +49,62 @@ pub fn Packing.allows(self, number: Int) -> Bool {
 }
 
 // Packs items upward from `start`, and returns the number of the one that is `steps` after the
-// first. That may be past the end of the range, and even too large for an Int.
+// first. That may be past the end of the range, and even too large for an Int. It takes time
+// logarithmic in the count of reserved numbers, however many steps there are.
 pub fn Packing.lowest(self, start: Int, steps: Size) -> i128 {
-  var number = @first_free(start)
-  for _ in 0..steps { number = @first_free(number + @rules.spacing) }
-  number
+  var from = i128(start), left = i128(steps)
+  var ahead = first_hit(from, @obstacles, @rules.spacing)
+  while ahead is some(hit) and hit.steps <= left {
+    from = i128(@reserved[hit.index]) + 1
+    left -= hit.steps
+    exit = @exits[hit.index] else break
+    ahead = if exit.far.steps <= left { exit.far } else { exit.next }
+  }
+
+  from + left * @rules.spacing
 }
 
-fn Packing.first_free(self, start: i128) -> i128 {
-  var number = start
-  while Int.of(number) is some(small) and @is_reserved(small) { number += 1 }
-  number
+fn sort_into_lanes(reserved: [Int], spacing: Spacing) -> List<Obstacle> {
+  var obstacles = List.filled_by(reserved.size, index => {
+    Obstacle { lane: reserved[index].floor_mod(spacing), number: reserved[index], index }
+  })
+
+  obstacles.sort_by(obstacle => (obstacle.lane, obstacle.number))
+  obstacles
+}
+
+// The first reserved number that items packed upward from `start` would land on.
+fn first_hit(start: i128, obstacles: [Obstacle], spacing: Spacing) -> Hit? {
+  if obstacles.is_empty() { return none }
+  lane = start.floor_mod(spacing)
+  at = obstacles.partition_point(
+    other => other.lane < lane or (other.lane == lane and other.number < start)
+  )
+  obstacle = try obstacles.get(at)
+  if obstacle.lane != lane { return none }
+  Hit { index: obstacle.index, steps: (obstacle.number - start) / spacing }
+}
+
+fn find_exits(reserved: [Int], obstacles: [Obstacle], spacing: Spacing) -> List<Exit?> {
+  var exits = List<Exit?>.filled(reserved.size, none)
+
+  // Hits only lead upward, so the exits that each one builds on are already there.
+  for index in reverse 0..reserved.size {
+    next = first_hit(i128(reserved[index]) + 1, obstacles, spacing) else continue
+    exits[index] = exit_through(next, exits)
+  }
+
+  exits
+}
+
+// Joins the two jumps that follow `next` into one, if they're equally long.
+fn exit_through(next: Hit, exits: [Exit?]) -> Exit {
+  if exits[next.index] is some(first)
+      and exits[first.far.index] is some(second)
+      and first.level == second.level {
+    far = Hit { index: second.far.index, steps: next.steps + first.far.steps + second.far.steps }
+    return Exit { next, far, level: first.level + 1 }
+  }
+
+  Exit { next, far: next, level: 1 }
 }

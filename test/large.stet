@@ -1,0 +1,65 @@
+// Renumbers large lists through the built package, checks the answers, and prints the times.
+
+import random
+import renumber { Item, Rules }
+
+const size = 1_000_000
+
+// Returns how many items changed, once it has checked that their numbers are valid.
+fn run(name: Str, items: [Item], rules: Rules) -> Int {
+  started = Clock.monotonic()
+  changes = renumber.plan(items, rules)
+  Console.print("{name}: {changes.size} changes in {Clock.monotonic() - started}")
+
+  var numbers = items.map(item => item.number())
+  for change in changes {
+    if items[change.index] is :locked(_) { panic("a lock changed") }
+    numbers[change.index] = change.to
+  }
+
+  reserved = Set.of(rules.reserved)
+  var lowest = i128(rules.low)
+  for found in numbers {
+    number = found else panic("a new item got no number")
+    if number < lowest or number > rules.high or reserved.has(number) {
+      panic("{number} is invalid")
+    }
+
+    lowest = i128(number) + rules.spacing
+  }
+
+  changes.size
+}
+
+fn expect_changes(count: Int, name: Str, items: [Item], rules: Rules) {
+  if run(name, items, rules) != count { panic("{name} should make {count} changes") }
+}
+
+fn main() {
+  var rng = random.new(1)
+  widest = Rules { low: Int.min_value(), high: Int.max_value() }
+  tens = List.filled_by(size, at => Item.numbered(10 * at))
+  var shuffled = copy tens
+  rng.shuffle(edit shuffled)
+
+  expect_changes(size, "all new", List.filled(size, Item.new), widest)
+  expect_changes(1, "one moved", tens[1..] + tens[..1], widest)
+  expect_changes(size - 1, "reversed", tens.reversed(), widest)
+  _ = run("shuffled", shuffled, widest)
+
+  alternating =
+    List.filled_by(size, at => if at % 2 == 0 { Item.locked(at * 1000) } else { Item.new })
+  expect_changes(size / 2, "a lock on every other item", alternating, widest)
+
+  // Packed items run into these all the time, and each one shifts all the items after it.
+  scattered = List.filled_by(size, _ => rng.below(10 * size))
+  for spacing in [1, 3] {
+    rules = Rules { low: 0, high: 10 * size, spacing, reserved: copy scattered }
+    _ = run("shuffled, scattered reservations, spacing {spacing}", shuffled, rules)
+    _ = run("in order, scattered reservations, spacing {spacing}", tens, rules)
+  }
+
+  // Every item has to get past the whole block.
+  block = Rules { low: 0, high: 11 * size, spacing: 7, reserved: List.filled_by(size, at => at) }
+  _ = run("shuffled, one reserved block", shuffled, block)
+}
