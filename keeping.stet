@@ -17,6 +17,14 @@ fn Anchor.lowest(self, index: Size, packing: Packing) -> i128 {
   packing.lowest(@number, index - @index)
 }
 
+// Whether the item at `index` can have a number no higher than `limit`, after this anchor.
+fn Anchor.leaves_room(self, index: Size, limit: Int, packing: Packing) -> Bool {
+  require @index <= index
+
+  // The first test is only there for speed.
+  @number <= limit and @lowest(index, packing) <= limit
+}
+
 // Returns a valid number for each item, with as many as possible unchanged. The others are as low
 // as they can be.
 pub fn keep_most(items: [Item], packing: Packing) -> List<Int> fails NoRoom {
@@ -65,7 +73,12 @@ pub fn keep_most(items: [Item], packing: Packing) -> List<Int> fails NoRoom {
 
 // Counts the chains that let the item at `index` have a number no higher than `limit`.
 fn count_fitting(ends: [Anchor], index: Size, limit: Int, packing: Packing) -> Size {
-  ends.partition_point(end => end.lowest(index, packing) <= limit)
+  // Most lists are nearly in order, so the longest chain usually fits.
+  if ends.last() is some(longest) and longest.leaves_room(index, limit, packing) {
+    return ends.size
+  }
+
+  ends.partition_point(end => end.leaves_room(index, limit, packing))
 }
 
 // Follows a chain back from its end, and packs each item against the anchor before it.
