@@ -5,6 +5,8 @@
 // the number above, and the rest follow it into that lane. What happens from there depends only on
 // the reserved number, so it's worked out once for each, with shortcuts that pass many at a time.
 
+part proofs/packing
+
 import ./renumber { Rules, Spacing }
 
 pub type Packing {
@@ -16,6 +18,12 @@ pub type Packing {
   // Where packing goes from just above each of `reserved`, or none if it hits no other.
   exits: List<Exit?>,
 }
+  claim is_ascending(@reserved) and has_same_numbers(@reserved, @rules.reserved)
+  claim are_in_lanes(@obstacles, @reserved, @rules.spacing)
+  claim @exits.size == @reserved.size
+  claim every index in 0..@exits.size {
+    is_exit(@exits[index], @reserved[index] + 1, @reserved, @rules)
+  }
 
 type Obstacle { lane: Int, number: Int, index: Size }
 
@@ -26,15 +34,42 @@ type Hit { index: Size, steps: i128 }
 // skew-binary jump pointers, which reach any later hit in a logarithmic number of jumps.
 type Exit { next: Hit, far: Hit, level: Size }
 
+// The lowest unreserved number from `start` up.
+pub spec fn first_free(rules: Rules, start: Int) -> Int {
+  decreases Int.max_value() + 1 - start
+  claim result >= start and not rules.reserved.has(result)
+  claim every number in start..result { rules.reserved.has(number) }
+
+  if start <= Int.max_value() and rules.reserved.has(start) {
+    first_free(rules, start + 1)
+  } else {
+    start
+  }
+}
+
+// What `Packing.lowest` works out, one item at a time.
+pub spec fn packed(rules: Rules, start: Int, steps: Int) -> Int {
+  claim result >= start and not rules.reserved.has(result)
+
+  first_free(
+    rules,
+    if steps <= 0 { start } else { packed(rules, start, steps - 1) + rules.spacing },
+  )
+}
+
 pub fn Packing.new(rules: Rules) -> Packing {
+  claim result.rules == rules
+
   var reserved = rules.reserved.sorted()
   reserved.dedup()
   obstacles = sort_into_lanes(reserved, rules.spacing)
-  exits = find_exits(reserved, obstacles, rules.spacing)
+  exits = find_exits(reserved, obstacles, rules)
   Packing { rules, reserved, obstacles, exits }
 }
 
 pub fn Packing.is_reserved(self, number: Int) -> Bool {
+  claim result == @rules.reserved.has(number)
+
   @reserved.get(@reserved.partition_point(other => other < number)) == number
 }
 
@@ -52,9 +87,17 @@ pub fn Packing.allows(self, number: Int) -> Bool {
 // first. That may be past the end of the range, and even too large for an Int. It takes time
 // logarithmic in the count of reserved numbers, however many steps there are.
 pub fn Packing.lowest(self, start: Int, steps: Size) -> i128 {
+  claim result == packed(@rules, start, steps)
+
   var from = i128(start), left = i128(steps)
   var ahead = first_hit(from, @obstacles, @rules.spacing)
+  proof first_hit_is_next(ahead, from, @obstacles, @reserved, @rules)
   while ahead is some(hit) and hit.steps <= left {
+    invariant 0 <= left <= steps and packed(@rules, from, left) == packed(@rules, start, steps)
+    invariant is_next(ahead, from, @reserved, @rules)
+      or (ahead is some(jump) and jump.steps <= left and leads_to(jump, from, @reserved, @rules))
+
+    proof passing(hit, from, left, @reserved, @rules)
     from = i128(@reserved[hit.index]) + 1
     left -= hit.steps
     exit = @exits[hit.index] else break
@@ -65,6 +108,8 @@ pub fn Packing.lowest(self, start: Int, steps: Size) -> i128 {
 }
 
 fn sort_into_lanes(reserved: [Int], spacing: Spacing) -> List<Obstacle> {
+  claim are_in_lanes(result, reserved, spacing)
+
   var obstacles = List.filled_by(reserved.size, index => {
     Obstacle { lane: reserved[index].floor_mod(spacing), number: reserved[index], index }
   })
@@ -75,6 +120,9 @@ fn sort_into_lanes(reserved: [Int], spacing: Spacing) -> List<Obstacle> {
 
 // The first reserved number that items packed upward from `start` would land on.
 fn first_hit(start: i128, obstacles: [Obstacle], spacing: Spacing) -> Hit? {
+  proved require are_sorted(obstacles)
+  claim is_first_in_lane(result, start, obstacles, spacing)
+
   if obstacles.is_empty() { return none }
   lane = start.floor_mod(spacing)
   at = obstacles.partition_point(
@@ -85,13 +133,34 @@ fn first_hit(start: i128, obstacles: [Obstacle], spacing: Spacing) -> Hit? {
   Hit { index: obstacle.index, steps: (obstacle.number - start) / spacing }
 }
 
-fn find_exits(reserved: [Int], obstacles: [Obstacle], spacing: Spacing) -> List<Exit?> {
+fn find_exits(reserved: [Int], obstacles: [Obstacle], rules: Rules) -> List<Exit?> {
+  proved require has_same_numbers(reserved, rules.reserved),
+    are_in_lanes(obstacles, reserved, rules.spacing)
+  proved require is_ascending(reserved)
+  claim result.size == reserved.size
+  claim every index in 0..result.size {
+    is_exit(result[index], reserved[index] + 1, reserved, rules)
+  }
+
   var exits = List<Exit?>.filled(reserved.size, none)
 
   // Hits only lead upward, so the exits that each one builds on are already there.
   for index in reverse 0..reserved.size {
-    next = first_hit(i128(reserved[index]) + 1, obstacles, spacing) else continue
-    exits[index] = exit_through(next, exits)
+    invariant exits.size == reserved.size
+    invariant every later in index..reserved.size {
+      is_exit(exits[later], reserved[later] + 1, reserved, rules)
+    }
+
+    from = i128(reserved[index]) + 1
+    ahead = first_hit(from, obstacles, rules.spacing)
+    proof first_hit_is_next(ahead, from, obstacles, reserved, rules)
+    exits[index] = if ahead is some(next) { exit_through(next, exits) } else { none }
+    proof if ahead is some(next)
+        and exits[next.index] is some(first)
+        and exits[first.far.index] is some(second)
+        and exits[index] is some(exit) {
+      joining(next, first.far, second.far, exit.far, from, reserved, rules)
+    }
   }
 
   exits
