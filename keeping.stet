@@ -4,11 +4,14 @@
 // longest chain of items in which each leaves room for the next. That's the usual search for a
 // longest increasing subsequence, with "leaves room for" in place of "is less than".
 
-import ./packing { Packing }
-import ./renumber { Cause, Item, NoRoom }
+part proofs/keeping
+
+import ./packing { Packing, packed, packing_keeps_order, packing_resumes }
+import ./renumber { Cause, Item, NoRoom, Rules, has_number, is_valid, kept_among }
 
 // A place that items are packed upward from: a kept item, or the start of the list and the range.
-type Anchor { index: Size, number: Int }
+// `kept` counts the numbers that its chain keeps, including its own.
+type Anchor { index: Size, number: Int, kept: ProofOnly<Size> }
 
 // The lowest number that the item at `index` can have, if this anchor comes before it.
 fn Anchor.lowest(self, index: Size, packing: Packing) -> i128 {
@@ -21,6 +24,10 @@ fn Anchor.lowest(self, index: Size, packing: Packing) -> i128 {
 fn Anchor.leaves_room(self, index: Size, limit: Int, packing: Packing) -> Bool {
   require @index <= index
 
+  claim result == (@packs(index, packing.rules) <= limit)
+  claim never panics
+  claim terminates
+
   // The first test is only there for speed.
   @number <= limit and @lowest(index, packing) <= limit
 }
@@ -28,8 +35,19 @@ fn Anchor.leaves_room(self, index: Size, limit: Int, packing: Packing) -> Bool {
 // Returns a valid number for each item, with as many as possible unchanged. The others are as low
 // as they can be.
 pub fn keep_most(items: [Item], packing: Packing) -> List<Int> fails NoRoom {
+  spec rules = packing.rules
+
+  claim if succeeds { is_valid(result, items, rules) }
+  claim if succeeds {
+    every rival: [Int] {
+      if is_valid(rival, items, rules) {
+        kept_among(rival, items, 0, items.size) <= kept_among(result, items, 0, items.size)
+      }
+    }
+  }
+
   if items.is_empty() { return [] }
-  start = Anchor { index: 0, number: packing.rules.low }
+  start = Anchor { index: 0, number: packing.rules.low, kept: proof_only(0) }
 
   // ends[0] is the latest lock, or else the start. Of the chains that keep k more numbers after it,
   // ends[k] is the end of the one that leaves the most room. A longer chain never leaves more room
@@ -40,10 +58,15 @@ pub fn keep_most(items: [Item], packing: Packing) -> List<Int> fails NoRoom {
   var previous = List.filled(items.size, start)
 
   for index, item in items {
+    invariant previous.size == items.size and are_ends(ends, items, rules, index)
+    invariant are_linked(ends, previous, items, rules, index)
+    invariant are_linked(previous, previous, items, rules, index)
+    invariant match_every_rival(ends, items, rules, index)
+
+    proof skipping(ends, items, rules, index)
     number = item.number() else continue
-    anchor = Anchor { index, number }
     if not packing.allows(number) {
-      if item is :locked(_) { fail forbidden_lock(anchor, packing) }
+      if item is :locked(_) { fail forbidden_lock(index, number, packing) }
       continue
     }
 
@@ -53,6 +76,9 @@ pub fn keep_most(items: [Item], packing: Packing) -> List<Int> fails NoRoom {
       continue
     }
 
+    anchor = Anchor { index, number, kept: proof_only(ends[fitting - 1].kept + 1) }
+    spec before = ends
+    proof linking(ends, previous, anchor, fitting, items, rules)
     previous[index] = ends[fitting - 1]
     if item is :locked(_) {
       ends = [anchor]
@@ -61,6 +87,8 @@ pub fn keep_most(items: [Item], packing: Packing) -> List<Int> fails NoRoom {
     } else {
       ends[fitting] = anchor
     }
+
+    proof extending(before, ends, anchor, fitting, items, rules)
   }
 
   fitting = count_fitting(ends, items.size - 1, packing.rules.high, packing)
@@ -68,24 +96,59 @@ pub fn keep_most(items: [Item], packing: Packing) -> List<Int> fails NoRoom {
     fail crowded(ends[0], items.size - 1, packing.rules.high, packing)
   }
 
-  pack_chain(ends[fitting - 1], previous, packing)
+  proof longest_is_best(ends, fitting, items, rules)
+  pack_chain(ends[fitting - 1], previous, proof_only(items), packing)
 }
 
 // Counts the chains that let the item at `index` have a number no higher than `limit`.
 fn count_fitting(ends: [Anchor], index: Size, limit: Int, packing: Packing) -> Size {
+  proved require are_in_order(ends, packing.rules), every end in ends { end.index <= index }
+  claim is_fitting_count(result, ends, index, limit, packing.rules)
+
+  proof order_at(ends, index, packing.rules)
+
   // Most lists are nearly in order, so the longest chain usually fits.
   if ends.last() is some(longest) and longest.leaves_room(index, limit, packing) {
     return ends.size
   }
 
-  ends.partition_point(end => end.leaves_room(index, limit, packing))
+  count = ends.partition_point(end => end.leaves_room(index, limit, packing))
+  prove count == 0 or ends[count - 1].packs(index, packing.rules) <= limit
+  prove count == ends.size or ends[count].packs(index, packing.rules) > limit
+  count
 }
 
 // Follows a chain back from its end, and packs each item against the anchor before it.
-fn pack_chain(end: Anchor, previous: [Anchor], packing: Packing) -> List<Int> {
+fn pack_chain(
+  end: Anchor,
+  previous: [Anchor],
+  items: ProofOnly<[Item]>,
+  packing: Packing,
+) -> List<Int> {
+  spec rules = packing.rules
+  spec size = items.size
+
+  proved require previous.size == size, size > 0, are_linked(previous, previous, items, rules, size)
+  proved require is_linked(end, previous, items, rules), end.first_after() <= size
+  proved require has_no_locks(items, end.first_after(), size),
+    end.packs(size - 1, rules) <= rules.high
+  claim is_valid(result, items, rules) and kept_among(result, items, 0, size) >= end.kept
+
   var numbers = List.filled(previous.size, 0), anchor = end
   for index in reverse 0..previous.size {
+    invariant numbers.size == size and is_valid_from(index, numbers, items, rules)
+    invariant index == 0
+      or (is_linked(anchor, previous, items, rules) and anchor.first_after() <= index)
+    invariant index == 0 or has_no_locks(items, anchor.first_after(), index)
+    invariant index == 0
+      or anchor.packs(index - 1, rules)
+        <= if index < size { numbers[index] - rules.spacing } else { rules.high }
+    invariant kept_among(numbers, items, index, size) + (if index > 0 { anchor.kept } else { 0 })
+      >= end.kept
+
+    spec before = numbers
     numbers[index] = Int(anchor.lowest(index, packing))
+    proof one_more_kept(before, numbers, items, index)
     if index == anchor.index { anchor = previous[index] }
   }
 
@@ -93,8 +156,7 @@ fn pack_chain(end: Anchor, previous: [Anchor], packing: Packing) -> List<Int> {
 }
 
 // Describes a lock on a number that no item may have.
-fn forbidden_lock(lock: Anchor, packing: Packing) -> NoRoom {
-  Anchor { index, number } = lock
+fn forbidden_lock(index: Size, number: Int, packing: Packing) -> NoRoom {
   cause: Cause = if packing.is_reserved(number) { :lock_reserved } else { :lock_out_of_range }
   NoRoom { first: index, last: index, low: number, high: number, room: 0, cause }
 }

@@ -88,11 +88,15 @@ pub fn Packing.allows(self, number: Int) -> Bool {
 // logarithmic in the count of reserved numbers, however many steps there are.
 pub fn Packing.lowest(self, start: Int, steps: Size) -> i128 {
   claim result == packed(@rules, start, steps)
+  claim never panics
+  claim terminates
 
   var from = i128(start), left = i128(steps)
   var ahead = first_hit(from, @obstacles, @rules.spacing)
   proof first_hit_is_next(ahead, from, @obstacles, @reserved, @rules)
   while ahead is some(hit) and hit.steps <= left {
+    decreases Int.max_value() + 1 - from
+    invariant from <= Int.max_value() + 1
     invariant 0 <= left <= steps and packed(@rules, from, left) == packed(@rules, start, steps)
     invariant is_next(ahead, from, @reserved, @rules)
       or (ahead is some(jump) and jump.steps <= left and leads_to(jump, from, @reserved, @rules))

@@ -79,3 +79,30 @@ fn changes_between(items: [Item], numbers: [Int]) -> List<Change> {
 
   changes
 }
+
+// The package's claims are written in terms of these definitions, which are never compiled.
+
+// The numbers rise by at least the spacing, and each is in the range and isn't reserved.
+pub spec fn follow_rules(numbers: [Int], rules: Rules) -> Bool {
+  (every number in numbers {
+    rules.low <= number <= rules.high and not rules.reserved.has(number)
+  }) and every index in 1..numbers.size { numbers[index] - numbers[index - 1] >= rules.spacing }
+}
+
+// Each item has a number, the numbers follow the rules, and no locked one has changed.
+pub spec fn is_valid(numbers: [Int], items: [Item], rules: Rules) -> Bool {
+  numbers.size == items.size and follow_rules(numbers, rules) and every index, item in items {
+    if item is :locked(number) { numbers[index] == number }
+  }
+}
+
+pub spec fn has_number(item: Item, number: Int) -> Bool {
+  item is :numbered(own) | :locked(own) and own == number
+}
+
+// How many of the items from `from` up to `to` keep their old numbers.
+pub spec fn kept_among(numbers: [Int], items: [Item], from: Int, to: Int) -> Int {
+  range_list(from, to).count(index => {
+    0 <= index < min(items.size, numbers.size) and has_number(items[index], numbers[index])
+  })
+}

@@ -1,0 +1,246 @@
+// Why the chain that is found is valid, and why no valid numbering keeps more.
+//
+// A rival is any valid numbering. After each item, however many numbers a rival has kept so far,
+// one of `ends` has kept at least as many, and lets that item be at least as low.
+
+part of keeping
+
+spec fn Anchor.packs(self, index: Int, rules: Rules) -> Int {
+  packed(rules, @number, index - @index)
+}
+
+// The index of the first item that the anchor doesn't fix. The start fixes none.
+spec fn Anchor.first_after(self) -> Int {
+  if @kept == 0 { 0 } else { @index + 1 }
+}
+
+spec fn is_allowed(number: Int, rules: Rules) -> Bool {
+  rules.low <= number <= rules.high and not rules.reserved.has(number)
+}
+
+spec fn has_no_locks(items: [Item], from: Int, to: Int) -> Bool {
+  every index, item in items {
+    if from <= index < to { item is not :locked(_) }
+  }
+}
+
+// The anchor is the start, or else an item that can keep its number after the anchor before it.
+spec fn is_linked(anchor: Anchor, previous: [Anchor], items: [Item], rules: Rules) -> Bool {
+  if anchor.kept == 0 { return anchor.index == 0 and anchor.number == rules.low }
+  if anchor.index >= min(items.size, previous.size) { return false }
+  before = previous[anchor.index]
+  has_number(items[anchor.index], anchor.number)
+    and is_allowed(anchor.number, rules)
+    and anchor.kept == before.kept + 1
+    and before.first_after() <= anchor.index
+    and before.packs(anchor.index, rules) <= anchor.number
+    and has_no_locks(items, before.first_after(), anchor.index)
+}
+
+spec fn are_linked(
+  anchors: [Anchor],
+  previous: [Anchor],
+  items: [Item],
+  rules: Rules,
+  done: Int,
+) -> Bool {
+  every anchor in anchors {
+    anchor.first_after() <= done and is_linked(anchor, previous, items, rules)
+  }
+}
+
+spec fn leaves_as_much_room(one: Anchor, other: Anchor, rules: Rules) -> Bool {
+  index = max(one.index, other.index)
+  one.packs(index, rules) <= other.packs(index, rules)
+}
+
+spec fn are_in_order(ends: [Anchor], rules: Rules) -> Bool {
+  every j in 0..ends.size {
+    every i in 0..j { leaves_as_much_room(ends[i], ends[j], rules) }
+  }
+}
+
+spec fn are_ends(ends: [Anchor], items: [Item], rules: Rules, done: Int) -> Bool {
+  ends.size > 0
+    and are_in_order(ends, rules)
+    and (every k, end in ends {
+      end.kept == ends[0].kept + k
+        and end.kept <= done
+        and ends[0].first_after() <= end.first_after() <= done
+        and end.index <= max(done - 1, 0)
+    })
+    and has_no_locks(items, ends[0].first_after(), done)
+}
+
+spec fn is_fitting_count(count: Int, ends: [Anchor], index: Int, limit: Int, rules: Rules) -> Bool {
+  0 <= count <= ends.size
+    and every k, end in ends { (k < count) == (end.packs(index, rules) <= limit) }
+}
+
+// One of `ends` has kept as many of the first `done` numbers as the rival, and puts the item at
+// `index` no higher.
+spec fn match_rival(
+  ends: [Anchor],
+  rival: [Int],
+  items: [Item],
+  rules: Rules,
+  done: Int,
+  index: Int,
+) -> Bool {
+  if ends.size == 0 or not (0 <= index < rival.size) { return false }
+  k = max(kept_among(rival, items, 0, done) - ends[0].kept, 0)
+  k < ends.size and ends[k].packs(index, rules) <= rival[index]
+}
+
+spec fn match_every_rival(ends: [Anchor], items: [Item], rules: Rules, done: Int) -> Bool {
+  every rival: [Int] {
+    if is_valid(rival, items, rules) {
+      match_rival(ends, rival, items, rules, done, max(done - 1, 0))
+    }
+  }
+}
+
+spec fn is_valid_from(from: Int, numbers: [Int], items: [Item], rules: Rules) -> Bool {
+  numbers.size == items.size and every index, number in numbers {
+    if index >= from {
+      is_allowed(number, rules)
+        and (if items[index] is :locked(own) { number == own })
+        and (index <= max(from, 0) or number - numbers[index - 1] >= rules.spacing)
+    }
+  }
+}
+
+proof fn order_lasts(one: Anchor, other: Anchor, index: Int, rules: Rules) {
+  require leaves_as_much_room(one, other, rules), index >= one.index, index >= other.index
+  claim one.packs(index, rules) <= other.packs(index, rules)
+
+  spec from = max(one.index, other.index)
+  packing_resumes(rules, one.number, from - one.index, index - from)
+  packing_resumes(rules, other.number, from - other.index, index - from)
+  packing_keeps_order(rules, one.packs(from, rules), other.packs(from, rules), index - from)
+}
+
+proof fn order_at(ends: [Anchor], index: Int, rules: Rules) {
+  require are_in_order(ends, rules), every end in ends { end.index <= index }
+  claim every j in 0..ends.size {
+    every i in 0..j { ends[i].packs(index, rules) <= ends[j].packs(index, rules) }
+  } by {
+    order_lasts(ends[i], ends[j], index, rules)
+  }
+}
+
+proof fn rival_moves_on(ends: [Anchor], rival: [Int], items: [Item], rules: Rules, index: Int) {
+  require 0 <= index < items.size,
+    are_ends(ends, items, rules, index),
+    is_valid(rival, items, rules)
+  require match_every_rival(ends, items, rules, index)
+  claim match_rival(ends, rival, items, rules, index, index)
+  claim kept_among(rival, items, 0, index + 1)
+    == kept_among(rival, items, 0, index) + Int(has_number(items[index], rival[index]))
+
+  prove match_rival(ends, rival, items, rules, index, max(index - 1, 0))
+  prove is_allowed(rival[index], rules)
+}
+
+// An item that can't keep its number in any chain can't in any rival.
+proof fn skipping(ends: [Anchor], items: [Item], rules: Rules, index: Int) {
+  require 0 <= index < items.size, are_ends(ends, items, rules, index)
+  require match_every_rival(ends, items, rules, index)
+
+  spec can_stay = items[index] is :numbered(number) | :locked(number)
+    and is_allowed(number, rules)
+    and ends[0].packs(index, rules) <= number
+
+  claim can_stay or match_every_rival(ends, items, rules, index + 1)
+
+  order_at(ends, index, rules)
+  if not can_stay {
+    prove every rival: [Int] {
+      if is_valid(rival, items, rules) { match_rival(ends, rival, items, rules, index + 1, index) }
+    } by {
+      rival_moves_on(ends, rival, items, rules, index)
+    }
+  }
+}
+
+proof fn linking(
+  ends: [Anchor],
+  previous: [Anchor],
+  anchor: Anchor,
+  fitting: Int,
+  items: [Item],
+  rules: Rules,
+) {
+  spec index = anchor.index
+
+  require index < items.size, previous.size == items.size, are_ends(ends, items, rules, index)
+  require are_linked(ends, previous, items, rules, index),
+    are_linked(previous, previous, items, rules, index)
+  require has_number(items[index], anchor.number), is_allowed(anchor.number, rules)
+  require fitting > 0, is_fitting_count(fitting, ends, index, anchor.number, rules)
+  require anchor.kept == ends[fitting - 1].kept + 1
+
+  spec after = previous.with_item_at(index, ends[fitting - 1])
+
+  claim are_linked(ends, after, items, rules, index + 1),
+    are_linked(after, after, items, rules, index + 1)
+  claim is_linked(anchor, after, items, rules)
+}
+
+proof fn extending(
+  before: [Anchor],
+  after: [Anchor],
+  anchor: Anchor,
+  fitting: Int,
+  items: [Item],
+  rules: Rules,
+) {
+  spec index = anchor.index
+
+  require index < items.size, are_ends(before, items, rules, index)
+  require match_every_rival(before, items, rules, index)
+  require has_number(items[index], anchor.number), is_allowed(anchor.number, rules)
+  require fitting > 0, is_fitting_count(fitting, before, index, anchor.number, rules)
+  require anchor.kept == before[fitting - 1].kept + 1
+  require after
+    == if items[index] is :locked(_) {
+      [anchor]
+    } else if fitting == before.size {
+      before + [anchor]
+    } else {
+      before.with_item_at(fitting, anchor)
+    }
+
+  claim are_ends(after, items, rules, index + 1), match_every_rival(after, items, rules, index + 1)
+
+  prove anchor.packs(index, rules) == anchor.number
+  prove are_in_order(after, rules)
+  prove every rival: [Int] {
+    if is_valid(rival, items, rules) { match_rival(after, rival, items, rules, index + 1, index) }
+  } by {
+    rival_moves_on(before, rival, items, rules, index)
+  }
+}
+
+proof fn longest_is_best(ends: [Anchor], fitting: Int, items: [Item], rules: Rules) {
+  require items.size > 0, are_ends(ends, items, rules, items.size)
+  require match_every_rival(ends, items, rules, items.size)
+  require fitting > 0, is_fitting_count(fitting, ends, items.size - 1, rules.high, rules)
+  claim every rival: [Int] {
+    if is_valid(rival, items, rules) {
+      kept_among(rival, items, 0, items.size) <= ends[fitting - 1].kept
+    }
+  }
+}
+
+proof fn one_more_kept(before: [Int], after: [Int], items: [Item], index: Int) {
+  require 0 <= index < items.size, before.size == items.size, after.size == items.size
+  require every later in index + 1..items.size { after[later] == before[later] }
+  claim kept_among(after, items, index, items.size)
+    == kept_among(before, items, index + 1, items.size)
+      + Int(has_number(items[index], after[index]))
+
+  prove kept_among(after, items, index + 1, items.size)
+    == kept_among(before, items, index + 1, items.size)
+  prove range_list(index, items.size) == [index] + range_list(index + 1, items.size)
+}
