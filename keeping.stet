@@ -4,10 +4,13 @@
 // longest chain of items in which each leaves room for the next. That's the usual search for a
 // longest increasing subsequence, with "leaves room for" in place of "is less than".
 
-part proofs/keeping
+part proofs/keeping, proofs/refusing
 
 import ./packing { Packing, packed, packing_keeps_order, packing_resumes }
-import ./renumber { Cause, Item, NoRoom, Rules, has_number, is_valid, kept_among }
+import ./renumber { Cause, Item, NoRoom, Rules }
+import ./renumber {
+  fit_between, has_number, has_too_little_room, holds_exactly, is_valid, kept_among,
+}
 
 // A place that items are packed upward from: a kept item, or the start of the list and the range.
 // `kept` counts the numbers that its chain keeps, including its own.
@@ -46,6 +49,8 @@ pub fn keep_most(items: [Item], packing: Packing) -> List<Int> fails NoRoom {
     }
   }
 
+  claim if fails stretch { has_too_little_room(stretch, items, rules) }
+
   if items.is_empty() { return [] }
   start = Anchor { index: 0, number: packing.rules.low, kept: proof_only(0) }
 
@@ -61,6 +66,7 @@ pub fn keep_most(items: [Item], packing: Packing) -> List<Int> fails NoRoom {
     invariant previous.size == items.size and are_ends(ends, items, rules, index)
     invariant are_linked(ends, previous, items, rules, index)
     invariant are_linked(previous, previous, items, rules, index)
+    invariant is_fixed(ends[0], items, rules)
     invariant match_every_rival(ends, items, rules, index)
 
     proof skipping(ends, items, rules, index)
@@ -157,14 +163,35 @@ fn pack_chain(
 
 // Describes a lock on a number that no item may have.
 fn forbidden_lock(index: Size, number: Int, packing: Packing) -> NoRoom {
+  proved require not is_allowed(number, packing.rules)
+  claim result.first == index, result.last == index, result.low == number, result.high == number
+  claim result.room == 0, holds_exactly(0, number, number, packing.rules)
+
+  proof nothing_fits(number, packing.rules)
   cause: Cause = if packing.is_reserved(number) { :lock_reserved } else { :lock_out_of_range }
   NoRoom { first: index, last: index, low: number, high: number, room: 0, cause }
 }
 
 // Describes the stretch from an anchor to the item at `last`, which can't go above `high`.
 fn crowded(from: Anchor, last: Size, high: Int, packing: Packing) -> NoRoom {
+  proved require from.index <= last < 1 << 48, from.packs(last, packing.rules) > high
+  proved require from.number >= packing.rules.low, high <= packing.rules.high
+  claim result.first == from.index,
+    result.last == last,
+    result.low == from.number,
+    result.high == high
+  claim result.room <= last - from.index,
+    holds_exactly(result.room, from.number, high, packing.rules)
+
   var room = 0
-  while packing.lowest(from.number, room) <= high { room += 1 }
+  while packing.lowest(from.number, room) <= high {
+    invariant room <= last - from.index
+    invariant every steps in 0..room { packed(packing.rules, from.number, steps) <= high }
+
+    room += 1
+  }
+
+  proof packing_is_tightest(room, from.number, high, packing.rules)
 
   // Both ends are in the range unless it's empty, so only two locks can be the wrong way round.
   is_reversed = from.number > high and packing.rules.low <= packing.rules.high

@@ -106,3 +106,27 @@ pub spec fn kept_among(numbers: [Int], items: [Item], from: Int, to: Int) -> Int
     0 <= index < min(items.size, numbers.size) and has_number(items[index], numbers[index])
   })
 }
+
+pub spec fn fit_between(numbers: [Int], low: Int, high: Int, rules: Rules) -> Bool {
+  follow_rules(numbers, rules) and every number in numbers { low <= number <= high }
+}
+
+// Some `count` numbers from `low` to `high` follow the rules, and no more do.
+pub spec fn holds_exactly(count: Int, low: Int, high: Int, rules: Rules) -> Bool {
+  (any numbers: [Int] {
+    fit_between(numbers, low, high, rules) and numbers.size == count
+  })
+    and every numbers: [Int] {
+      if fit_between(numbers, low, high, rules) { numbers.size <= count }
+    }
+}
+
+// The stretch is hemmed in as NoRoom says, and has more items than it can hold.
+pub spec fn has_too_little_room(stretch: NoRoom, items: [Item], rules: Rules) -> Bool {
+  NoRoom { first, last, low, high, room, .. } = stretch
+  first <= last < items.size
+    and (items[first] == :locked(low) or (first == 0 and low == rules.low))
+    and (items[last] == :locked(high) or (last == items.size - 1 and high == rules.high))
+    and holds_exactly(room, low, high, rules)
+    and room < last - first + 1
+}
