@@ -3,6 +3,8 @@
 
 pub module
 
+part proofs/renumber
+
 import ./keeping
 import ./packing { Packing }
 import ./spreading
@@ -61,17 +63,66 @@ pub fn NoRoom.needed(self) -> Int { @last - @first + 1 }
 // Returns the fewest changes that give the items valid numbers, in the order of the list. If no
 // numbering is valid, it fails with the first stretch that it finds to have too little room.
 pub fn plan(items: [Item], rules: Rules) -> List<Change> fails NoRoom {
+  // The changes give a valid numbering, and each of them is needed to get it.
+  claim if succeeds { is_valid(applied(result, items), items, rules) }
+  claim if succeeds { are_real(result, items) }
+
+  // No valid numbering changes fewer items.
+  claim if succeeds {
+    every rival: [Int] {
+      if is_valid(rival, items, rules) {
+        result.size <= items.size - kept_among(rival, items, 0, items.size)
+      }
+    }
+  }
+
+  // Only an impossible request is refused.
+  claim if fails {
+    every rival: [Int] { not is_valid(rival, items, rules) }
+  }
+
+  claim if fails stretch { has_too_little_room(stretch, items, rules) }
+
+  // Apart from those rules, the harms: a lock is overwritten, or two items share a number.
+  claim if succeeds {
+    every change in result { items[change.index] is not :locked(_) }
+  }
+
+  claim if succeeds {
+    every j in 0..items.size {
+      every i in 0..j { applied(result, items)[i] < applied(result, items)[j] }
+    }
+  }
+
   packing = Packing.new(rules)
-  var numbers = keeping.keep_most(items, packing)
+  var numbers = keeping.keep_most(items, packing) catch stretch {
+    proof keeping.nothing_is_valid(stretch, items, rules)
+    fail stretch
+  }
+
+  spec packed = numbers
   spreading.spread(items, edit numbers, packing)
+  proof keeps_as_many(numbers, packed, items, items.size)
+  proof numbers_rise(numbers, rules)
   changes_between(items, numbers)
 }
 
 fn changes_between(items: [Item], numbers: [Int]) -> List<Change> {
   require numbers.size == items.size
+  claim applied(result, items) == numbers, are_real(result, items)
+  claim result.size == items.size - kept_among(numbers, items, 0, items.size)
+  claim every change in result { change.to == numbers[change.index] }
 
   var changes = List<Change>()
   for index, item in items {
+    invariant are_real(changes, items[..index])
+    invariant every change in changes { change.to == numbers[change.index] }
+    invariant changes.size == index - kept_among(numbers, items, 0, index)
+    invariant every at in 0..items.size {
+      applied(changes, items)[at]
+        == if at < index { numbers[at] } else { items[at].number() else 0 }
+    }
+
     if item.number() != numbers[index] {
       changes.push(Change { index, from: item.number(), to: numbers[index] })
     }
@@ -129,4 +180,29 @@ pub spec fn has_too_little_room(stretch: NoRoom, items: [Item], rules: Rules) ->
     and (items[last] == :locked(high) or (last == items.size - 1 and high == rules.high))
     and holds_exactly(room, low, high, rules)
     and room < last - first + 1
+}
+
+// The items' numbers once the changes have been made. `are_real` rules out the stand-in 0.
+pub spec fn applied(changes: [Change], items: [Item]) -> [Int] {
+  claim result.size == items.size
+
+  last = changes.last() else return items.map(item => item.number() else 0)
+  before = applied(changes[..changes.size - 1], items)
+  if last.index < items.size { before.with_item_at(last.index, last.to) } else { before }
+}
+
+// Each change takes an item from its own number to another, no item has two, and each new item has
+// one.
+pub spec fn are_real(changes: [Change], items: [Item]) -> Bool {
+  (every change in changes {
+    change.index < items.size
+      and change.from == items[change.index].number()
+      and change.from != change.to
+  })
+    and (every at in 1..changes.size { changes[at - 1].index < changes[at].index })
+    and every index, item in items {
+      if item is :new {
+        any change in changes { change.index == index }
+      }
+    }
 }

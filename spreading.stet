@@ -1,7 +1,7 @@
 // Moves the new numbers from where they were packed to round numbers, spread through their gaps.
 
 import ./packing { Packing }
-import ./renumber { Item }
+import ./renumber { Item, Rules, has_number, is_valid, numbers_rise }
 
 // 5, 10, 50, 100 and so on, as far as an Int goes. Each divides the next.
 const round_units: List<Int> =
@@ -17,14 +17,23 @@ type Grid { unit: Int, margin: i128 }
 // Takes valid numbers in which the changed ones are as low as they can be, and spreads those out.
 pub fn spread(items: [Item], edit numbers: [Int], packing: Packing) {
   require numbers.size == items.size
+  proved require is_valid(numbers, items, packing.rules)
+  claim is_valid(numbers, items, packing.rules), still_keep(numbers, old numbers, items)
 
   spacing = i128(packing.rules.spacing)
   var first = 0
   for end in 0..=items.size {
+    invariant 0 <= first <= end
+    invariant is_valid(numbers, items, packing.rules), still_keep(numbers, old numbers, items)
+    invariant every index in first..min(end, items.size) {
+      not has_number(items[index], numbers[index])
+    }
+
     if end < items.size and items[end].number() != numbers[end] { continue }
     if first < end {
       below: i128 = if first > 0 { numbers[first - 1] } else { packing.rules.low - spacing }
       above: i128 = if end < items.size { numbers[end] } else { packing.rules.high + spacing }
+      proof numbers_rise(numbers, packing.rules)
       spread_in_gap(edit numbers[first..end], Gap { below, above }, packing)
     }
 
@@ -33,6 +42,11 @@ pub fn spread(items: [Item], edit numbers: [Int], packing: Packing) {
 }
 
 fn spread_in_gap(edit numbers: [Int], gap: Gap, packing: Packing) {
+  spec rules = packing.rules
+
+  proved require is_in_range(gap, rules), fill_gap(numbers, gap, rules.spacing, rules)
+  claim fill_gap(numbers, gap, rules.spacing, rules)
+
   spacing = i128(packing.rules.spacing)
   reserved = packing.reserved_between(gap.below + spacing, gap.above - spacing)
   width = gap.above - gap.below - reserved.size
@@ -42,6 +56,8 @@ fn spread_in_gap(edit numbers: [Int], gap: Gap, packing: Packing) {
   half_step = (width - 1) / (2 * (numbers.size + 1)) + 1
   var grid = Grid { unit: 1, margin: spacing }
   for unit in round_units {
+    invariant grid.unit > 0, grid.margin >= spacing, fill_gap(numbers, gap, grid.margin, rules)
+
     rounder = Grid { unit, margin: max(spacing, half_step) }
     packed = pack_on_grid(numbers.size, gap, rounder, packing) else break
     numbers.copy_from(packed)
@@ -52,6 +68,9 @@ fn spread_in_gap(edit numbers: [Int], gap: Gap, packing: Packing) {
   targets = evenly_spaced(numbers.size, gap.below, width, reserved)
   var next = gap.above
   for index in reverse 0..numbers.size {
+    invariant fill_gap(numbers, gap, grid.margin, rules)
+    invariant next == if index < numbers.size { numbers[index] } else { gap.above }
+
     numbers[index] =
       nearest_free(targets[index], numbers[index], Int(next - grid.margin), grid.unit, packing)
     next = numbers[index]
@@ -60,9 +79,19 @@ fn spread_in_gap(edit numbers: [Int], gap: Gap, packing: Packing) {
 
 // Returns the lowest numbers that `count` items can have on the grid, or none if they don't fit.
 fn pack_on_grid(count: Size, gap: Gap, grid: Grid, packing: Packing) -> List<Int>? {
+  spec rules = packing.rules
+
+  proved require count > 0, is_in_range(gap, rules), grid.unit > 0, grid.margin >= rules.spacing
+  claim if result is some(numbers) {
+    numbers.size == count and fill_gap(numbers, gap, grid.margin, rules)
+  }
+
   var numbers = List<Int>(), previous = gap.below
   highest = gap.above - grid.margin
-  for _ in 0..count {
+  for done in 0..count {
+    invariant numbers.size == done, previous == if done > 0 { numbers[done - 1] } else { gap.below }
+    invariant previous >= gap.below, done == 0 or fill_gap(numbers, gap, grid.margin, rules)
+
     var number = previous + grid.margin
     number += (-number).floor_mod(grid.unit)
     while number <= highest and packing.is_reserved(Int(number)) { number += grid.unit }
@@ -90,10 +119,41 @@ fn evenly_spaced(count: Size, below: i128, width: i128, reserved: [Int]) -> List
 // Of the unreserved numbers from `low` to `high` that are a whole number of units above `low`,
 // returns the nearest to `target`, or the lower of two. `low` itself has to be unreserved.
 fn nearest_free(target: i128, low: Int, high: Int, unit: Int, packing: Packing) -> Int {
+  proved require low <= high, unit > 0, not packing.rules.reserved.has(low)
+  claim low <= result <= high, not packing.rules.reserved.has(result)
+
   wanted = target.clamp(low, high)
   var down = wanted - (wanted - low) % unit
   var up = down + unit
-  while packing.is_reserved(Int(down)) { down -= unit }
+  while packing.is_reserved(Int(down)) {
+    invariant low <= down <= high and (down - low) % unit == 0
+
+    down -= unit
+  }
+
   while up <= high and packing.is_reserved(Int(up)) { up += unit }
   Int(if up <= high and up - wanted < wanted - down { up } else { down })
+}
+
+// Each item that kept its old number in `before` still does in `after`.
+pub spec fn still_keep(after: [Int], before: [Int], items: [Item]) -> Bool {
+  after.size == items.size and before.size == items.size and every index, item in items {
+    if has_number(item, before[index]) { after[index] == before[index] }
+  }
+}
+
+spec fn is_in_range(gap: Gap, rules: Rules) -> Bool {
+  gap.below + rules.spacing >= rules.low
+    and gap.above - rules.spacing <= rules.high
+    and gap.below <= rules.high
+    and gap.above >= rules.low
+}
+
+// The numbers are unreserved, and at least `margin` from each other and from the gap's ends.
+spec fn fill_gap(numbers: [Int], gap: Gap, margin: Int, rules: Rules) -> Bool {
+  numbers.size > 0
+    and (every number in numbers {
+      gap.below + margin <= number <= gap.above - margin and not rules.reserved.has(number)
+    })
+    and every index in 1..numbers.size { numbers[index] - numbers[index - 1] >= margin }
 }

@@ -50,10 +50,7 @@ pub proof fn nothing_is_valid(stretch: NoRoom, items: [Item], rules: Rules) {
   require has_too_little_room(stretch, items, rules)
   claim every rival: [Int] { not is_valid(rival, items, rules) } by {
     if is_valid(rival, items, rules) {
-      prove every j in 0..rival.size {
-        every i in 0..j { rival[i] < rival[j] }
-      }
-
+      numbers_rise(rival, rules)
       prove fit_between(rival[stretch.first..stretch.last + 1], stretch.low, stretch.high, rules)
     }
   }
