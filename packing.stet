@@ -155,6 +155,12 @@ fn find_exits(reserved: [Int], obstacles: [Obstacle], rules: Rules) -> List<Exit
       is_exit(exits[later], reserved[later] + 1, reserved, rules)
     }
 
+    invariant every found in exits {
+      if found is some(exit) {
+        is_small(exit.far, exits.size) and exit.level <= exits.size - index
+      }
+    }
+
     from = i128(reserved[index]) + 1
     ahead = first_hit(from, obstacles, rules.spacing)
     proof first_hit_is_next(ahead, from, obstacles, reserved, rules)
@@ -172,6 +178,13 @@ fn find_exits(reserved: [Int], obstacles: [Obstacle], rules: Rules) -> List<Exit
 
 // Joins the two jumps that follow `next` into one, if they're equally long.
 fn exit_through(next: Hit, exits: [Exit?]) -> Exit {
+  proved require is_small(next, exits.size)
+  proved require every found in exits {
+    if found is some(exit) { is_small(exit.far, exits.size) and exit.level <= exits.size }
+  }
+
+  claim never panics
+
   if exits[next.index] is some(first)
       and exits[first.far.index] is some(second)
       and first.level == second.level {

@@ -12,7 +12,10 @@ import ./spreading
 // An entry of the list, with the number that it has now. A locked number never changes.
 pub type Item = new | numbered(Int) | locked(Int)
 
+// The item's old number, or none if it's new.
 pub fn Item.number(self) -> Int? {
+  claim if result is some(number) { has_number(self, number) } else { self is :new }
+
   match self {
     :new => none
     :numbered(number) | :locked(number) => number
@@ -93,6 +96,9 @@ pub fn plan(items: [Item], rules: Rules) -> List<Change> fails NoRoom {
       every i in 0..j { applied(result, items)[i] < applied(result, items)[j] }
     }
   }
+
+  claim never panics
+  claim terminates
 
   packing = Packing.new(rules)
   var numbers = keeping.keep_most(items, packing) catch stretch {

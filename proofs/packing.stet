@@ -94,6 +94,11 @@ spec fn is_exit(found: Exit?, from: Int, reserved: [Int], rules: Rules) -> Bool 
   }
 }
 
+// The hit is safe to look up, and its steps are safe to add.
+spec fn is_small(hit: Hit, reserved_count: Int) -> Bool {
+  hit.index < reserved_count and 0 <= hit.steps < 1 << 64
+}
+
 proof fn passing(hit: Hit, from: Int, steps: Int, reserved: [Int], rules: Rules) {
   require leads_to(hit, from, reserved, rules), steps >= hit.steps
   claim packed(rules, from, steps) == packed(rules, reserved[hit.index] + 1, steps - hit.steps)
