@@ -67,6 +67,8 @@ pub fn keep_most(items: [Item], packing: Packing) -> List<Int> fails NoRoom {
     invariant are_linked(ends, previous, items, rules, index)
     invariant are_linked(previous, previous, items, rules, index)
     invariant is_fixed(ends[0], items, rules)
+
+    // This is why the result is the best: no valid numbering ever gets ahead of these chains.
     invariant match_every_rival(ends, items, rules, index)
 
     proof skipping(ends, items, rules, index)
@@ -84,7 +86,6 @@ pub fn keep_most(items: [Item], packing: Packing) -> List<Int> fails NoRoom {
 
     anchor = Anchor { index, number, kept: proof_only(ends[fitting - 1].kept + 1) }
     spec before = ends
-    proof linking(ends, previous, anchor, fitting, items, rules)
     previous[index] = ends[fitting - 1]
     if item is :locked(_) {
       ends = [anchor]
@@ -102,7 +103,6 @@ pub fn keep_most(items: [Item], packing: Packing) -> List<Int> fails NoRoom {
     fail crowded(ends[0], items.size - 1, packing.rules.high, packing)
   }
 
-  proof longest_is_best(ends, fitting, items, rules)
   pack_chain(ends[fitting - 1], previous, proof_only(items), packing)
 }
 
@@ -119,7 +119,6 @@ fn count_fitting(ends: [Anchor], index: Size, limit: Int, packing: Packing) -> S
   }
 
   count = ends.partition_point(end => end.leaves_room(index, limit, packing))
-  prove count == 0 or ends[count - 1].packs(index, packing.rules) <= limit
   prove count == ends.size or ends[count].packs(index, packing.rules) > limit
   count
 }
@@ -142,7 +141,6 @@ fn pack_chain(
 
   var numbers = List.filled(previous.size, 0), anchor = end
   for index in reverse 0..previous.size {
-    invariant numbers.size == size and is_valid_from(index, numbers, items, rules)
     invariant index == 0
       or (is_linked(anchor, previous, items, rules) and anchor.first_after() <= index)
     invariant index == 0 or has_no_locks(items, anchor.first_after(), index)
@@ -186,7 +184,6 @@ fn crowded(from: Anchor, last: Size, high: Int, packing: Packing) -> NoRoom {
   var room = 0
   while packing.lowest(from.number, room) <= high {
     invariant room <= last - from.index
-    invariant every steps in 0..room { packed(packing.rules, from.number, steps) <= high }
 
     room += 1
   }

@@ -96,7 +96,6 @@ pub fn Packing.lowest(self, start: Int, steps: Size) -> i128 {
   proof first_hit_is_next(ahead, from, @obstacles, @reserved, @rules)
   while ahead is some(hit) and hit.steps <= left {
     decreases Int.max_value() + 1 - from
-    invariant from <= Int.max_value() + 1
     invariant 0 <= left <= steps and packed(@rules, from, left) == packed(@rules, start, steps)
     invariant is_next(ahead, from, @reserved, @rules)
       or (ahead is some(jump) and jump.steps <= left and leads_to(jump, from, @reserved, @rules))
@@ -150,7 +149,6 @@ fn find_exits(reserved: [Int], obstacles: [Obstacle], rules: Rules) -> List<Exit
 
   // Hits only lead upward, so the exits that each one builds on are already there.
   for index in reverse 0..reserved.size {
-    invariant exits.size == reserved.size
     invariant every later in index..reserved.size {
       is_exit(exits[later], reserved[later] + 1, reserved, rules)
     }

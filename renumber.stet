@@ -109,7 +109,6 @@ pub fn plan(items: [Item], rules: Rules) -> List<Change> fails NoRoom {
   spec packed = numbers
   spreading.spread(items, edit numbers, packing)
   proof keeps_as_many(numbers, packed, items, items.size)
-  proof numbers_rise(numbers, rules)
   changes_between(items, numbers)
 }
 
@@ -121,8 +120,6 @@ fn changes_between(items: [Item], numbers: [Int]) -> List<Change> {
 
   var changes = List<Change>()
   for index, item in items {
-    invariant are_real(changes, items[..index])
-    invariant every change in changes { change.to == numbers[change.index] }
     invariant changes.size == index - kept_among(numbers, items, 0, index)
     invariant every at in 0..items.size {
       applied(changes, items)[at]

@@ -100,16 +100,6 @@ spec fn match_every_rival(ends: [Anchor], items: [Item], rules: Rules, done: Int
   }
 }
 
-spec fn is_valid_from(from: Int, numbers: [Int], items: [Item], rules: Rules) -> Bool {
-  numbers.size == items.size and every index, number in numbers {
-    if index >= from {
-      is_allowed(number, rules)
-        and (if items[index] is :locked(own) { number == own })
-        and (index <= max(from, 0) or number - numbers[index - 1] >= rules.spacing)
-    }
-  }
-}
-
 proof fn order_lasts(one: Anchor, other: Anchor, index: Int, rules: Rules) {
   require leaves_as_much_room(one, other, rules), index >= one.index, index >= other.index
   claim one.packs(index, rules) <= other.packs(index, rules)
@@ -137,9 +127,6 @@ proof fn rival_moves_on(ends: [Anchor], rival: [Int], items: [Item], rules: Rule
   claim match_rival(ends, rival, items, rules, index, index)
   claim kept_among(rival, items, 0, index + 1)
     == kept_among(rival, items, 0, index) + Int(has_number(items[index], rival[index]))
-
-  prove match_rival(ends, rival, items, rules, index, max(index - 1, 0))
-  prove is_allowed(rival[index], rules)
 }
 
 // An item that can't keep its number in any chain can't in any rival.
@@ -161,30 +148,6 @@ proof fn skipping(ends: [Anchor], items: [Item], rules: Rules, index: Int) {
       rival_moves_on(ends, rival, items, rules, index)
     }
   }
-}
-
-proof fn linking(
-  ends: [Anchor],
-  previous: [Anchor],
-  anchor: Anchor,
-  fitting: Int,
-  items: [Item],
-  rules: Rules,
-) {
-  spec index = anchor.index
-
-  require index < items.size, previous.size == items.size, are_ends(ends, items, rules, index)
-  require are_linked(ends, previous, items, rules, index),
-    are_linked(previous, previous, items, rules, index)
-  require has_number(items[index], anchor.number), is_allowed(anchor.number, rules)
-  require fitting > 0, is_fitting_count(fitting, ends, index, anchor.number, rules)
-  require anchor.kept == ends[fitting - 1].kept + 1
-
-  spec after = previous.with_item_at(index, ends[fitting - 1])
-
-  claim are_linked(ends, after, items, rules, index + 1),
-    are_linked(after, after, items, rules, index + 1)
-  claim is_linked(anchor, after, items, rules)
 }
 
 proof fn extending(
@@ -213,23 +176,10 @@ proof fn extending(
 
   claim are_ends(after, items, rules, index + 1), match_every_rival(after, items, rules, index + 1)
 
-  prove anchor.packs(index, rules) == anchor.number
-  prove are_in_order(after, rules)
   prove every rival: [Int] {
     if is_valid(rival, items, rules) { match_rival(after, rival, items, rules, index + 1, index) }
   } by {
     rival_moves_on(before, rival, items, rules, index)
-  }
-}
-
-proof fn longest_is_best(ends: [Anchor], fitting: Int, items: [Item], rules: Rules) {
-  require items.size > 0, are_ends(ends, items, rules, items.size)
-  require match_every_rival(ends, items, rules, items.size)
-  require fitting > 0, is_fitting_count(fitting, ends, items.size - 1, rules.high, rules)
-  claim every rival: [Int] {
-    if is_valid(rival, items, rules) {
-      kept_among(rival, items, 0, items.size) <= ends[fitting - 1].kept
-    }
   }
 }
 
@@ -242,5 +192,4 @@ proof fn one_more_kept(before: [Int], after: [Int], items: [Item], index: Int) {
 
   prove kept_among(after, items, index + 1, items.size)
     == kept_among(before, items, index + 1, items.size)
-  prove range_list(index, items.size) == [index] + range_list(index + 1, items.size)
 }

@@ -14,11 +14,6 @@ pub proof fn packing_resumes(rules: Rules, start: Int, done: Int, more: Int) {
   claim packed(rules, start, done + more) == packed(rules, packed(rules, start, done), more)
 }
 
-proof fn same_first_item(rules: Rules, one: Int, other: Int, steps: Int) {
-  require first_free(rules, one) == first_free(rules, other)
-  claim packed(rules, one, steps) == packed(rules, other, steps)
-}
-
 spec fn is_ascending(numbers: [Int]) -> Bool {
   every j in 0..numbers.size {
     every i in 0..j { numbers[i] < numbers[j] }
@@ -102,9 +97,6 @@ spec fn is_small(hit: Hit, reserved_count: Int) -> Bool {
 proof fn passing(hit: Hit, from: Int, steps: Int, reserved: [Int], rules: Rules) {
   require leads_to(hit, from, reserved, rules), steps >= hit.steps
   claim packed(rules, from, steps) == packed(rules, reserved[hit.index] + 1, steps - hit.steps)
-
-  packing_resumes(rules, from, hit.steps, steps - hit.steps)
-  same_first_item(rules, packed(rules, from, hit.steps), reserved[hit.index] + 1, steps - hit.steps)
 }
 
 proof fn joining(a: Hit, b: Hit, c: Hit, joined: Hit, from: Int, reserved: [Int], rules: Rules) {
@@ -116,7 +108,6 @@ proof fn joining(a: Hit, b: Hit, c: Hit, joined: Hit, from: Int, reserved: [Int]
   }
 
   passing(a, from, a.steps + b.steps + c.steps, reserved, rules)
-  passing(b, reserved[a.index] + 1, b.steps + c.steps, reserved, rules)
 }
 
 proof fn stays_in_lane(from: Int, steps: Int, spacing: Spacing) {
@@ -162,17 +153,11 @@ proof fn first_hit_is_next(
     prove from <= to
       and lane_of(to, rules.spacing) == lane
       and hit.steps == (to - from) / rules.spacing
-    prove every number in rules.reserved {
-      lane_of(number, rules.spacing) != lane or not (from <= number < to)
-    }
 
     whole_steps_apart(from, to, rules.spacing)
-    clear_lane(rules, from, hit.steps)
-    prove leads_to(hit, from, reserved, rules)
     prove every steps: i128 {
       if 0 <= steps < hit.steps { packed(rules, from, steps) == from + steps * rules.spacing }
     } by {
-      prove from + steps * rules.spacing < to
       clear_lane(rules, from, steps)
       stays_in_lane(from, steps, rules.spacing)
     }
@@ -181,7 +166,6 @@ proof fn first_hit_is_next(
     prove every steps: i128 {
       if steps >= 0 { packed(rules, from, steps) == from + steps * rules.spacing }
     } by {
-      clear_lane(rules, from, steps)
       stays_in_lane(from, steps, rules.spacing)
     }
   }

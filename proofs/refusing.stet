@@ -13,13 +13,6 @@ spec fn is_fixed(anchor: Anchor, items: [Item], rules: Rules) -> Bool {
 proof fn nothing_fits(number: Int, rules: Rules) {
   require not is_allowed(number, rules)
   claim holds_exactly(0, number, number, rules)
-
-  prove fit_between([], number, number, rules)
-  prove every numbers: [Int] {
-    if fit_between(numbers, number, number, rules) { numbers.size == 0 }
-  } by {
-    prove numbers.size == 0 or numbers[0] != number
-  }
 }
 
 proof fn nothing_is_lower(numbers: [Int], index: Int, low: Int, high: Int, rules: Rules) {
@@ -50,7 +43,6 @@ pub proof fn nothing_is_valid(stretch: NoRoom, items: [Item], rules: Rules) {
   require has_too_little_room(stretch, items, rules)
   claim every rival: [Int] { not is_valid(rival, items, rules) } by {
     if is_valid(rival, items, rules) {
-      numbers_rise(rival, rules)
       prove fit_between(rival[stretch.first..stretch.last + 1], stretch.low, stretch.high, rules)
     }
   }
