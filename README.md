@@ -1,2 +1,63 @@
 # renumber
-Gives a reordered list increasing whole-number labels, and keeps as many of its old labels as it can.
+Gives a reordered list increasing whole-number labels, and keeps as many of its old labels as it can. It's for cue numbers, shelf positions, stored sort columns and anything else that is costly to renumber. It honors locked labels, reserved numbers and a minimum spacing.
+
+## Using it
+Add this folder to your project with `stet add DIR local/renumber`, where DIR is its path. Then pass the items in the order that you want them:
+
+```stet
+import local/renumber { Item, Rules }
+
+fn main() {
+  // Number 60 has been moved up the list, and there's a new item before the locked 50.
+  items: List<Item> = [:locked(10), :numbered(60), :numbered(20), :numbered(30), :new, :locked(50)]
+  rules = Rules { low: 1, high: 99, spacing: 2, reserved: [13] }
+
+  changes = renumber.plan(items, rules) catch stretch {
+    Console.print("{stretch}")
+    return
+  }
+
+  for change in changes { Console.print("item {change.index} gets {change.to}") }
+}
+```
+```text
+item 1 gets 15
+item 4 gets 40
+```
+
+With `spacing: 10`, it prints `no room for items 0 to 5: the numbers from 10 to 50 can hold 5, not 6`. demo/main.stet does the same for a show's named cues.
+
+| Name | What it is |
+|-|-|
+| `plan(items, rules)` | Returns a list of `Change` in the order of the items, or fails with `NoRoom`. |
+| `Item` | `:new`, `:numbered(n)` or `:locked(n)`. Old numbers may be repeated, out of order or out of range. |
+| `Rules` | `low` and `high` are the range, both included, and can be any Ints. `spacing` is the least difference between neighbors. It's 1 by default and can't be less, so check one from outside with `renumber.Spacing.of(n)`. `reserved` lists the numbers that no item may end up with, even one that has it now. |
+| `Change` | The item at `index`, counted from 0, goes `from` its old number (none if it's new) `to` another. |
+| `NoRoom` | The `needed()` items from index `first` to `last` have to fit in the numbers from `low` to `high`, where there's `room` for fewer. Locked items at its ends are counted. `cause` is `:too_many_items`, `:locks_out_of_order`, `:lock_out_of_range` or `:lock_reserved`. |
+
+**Apply the changes together.** One item may get the number that another is giving up, so a column with a unique index needs that check put off until all are made.
+
+## How new numbers are chosen
+The items in each gap are spread evenly over its unreserved numbers. They go on multiples of the largest of 5, 10, 50, 100 and so on that still leaves them the spacing, and half of an even step, from their neighbors. If none does, they go on plain whole numbers.
+
+| Between | New items | They get |
+|-|-|-|
+| 10 and 20 | 1 | 15 |
+| 10 and 20 | 2 | 13, 17 |
+| 90 and 130 | 1 | 100 |
+| 99 and 200 | 1 | 150, since 100 would leave no room after 99 |
+| The ends of the range 1 to 999 | 4 | 200, 400, 600, 800 |
+
+## Speed
+A million items took 0.02 to 0.3 seconds with nothing reserved. The slowest case measured, a million shuffled items among a million scattered reserved numbers, took 6 seconds. The width of the range matters little. test/large.stet has these cases.
+
+## What's proved
+These hold for every call of `plan`, and are its claims in renumber.stet.
+- Once the changes are made, the numbers rise by at least the spacing, and each is in the range and isn't reserved.
+- A locked number never changes.
+- No valid numbering changes fewer items.
+- Every new item gets a number, no item is changed twice, and no change leaves a number as it was.
+- A request is refused only if no valid numbering exists. The stretch that's named ends at locks or at the ends of the list and range, and `room` is exactly how many items it can hold, which is too few.
+- `plan` always ends, and never panics, short of running out of memory.
+
+How evenly the new numbers are spread and how round they are is only tested, as are a refusal's `cause`, `needed()` and message. Speed is only measured. That `spacing` is at least 1 is checked when the `Rules` are made. The tests also compare `plan` with a slow version that tries every number for every item.

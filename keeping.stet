@@ -9,7 +9,7 @@ part proofs/keeping, proofs/refusing
 import ./packing { Packing, packed, packing_keeps_order, packing_resumes }
 import ./renumber { Cause, Item, NoRoom, Rules }
 import ./renumber {
-  fit_between, has_number, has_too_little_room, holds_exactly, is_valid, kept_among, numbers_rise,
+  fit_between, has_number, has_too_little_room, holds_exactly, is_valid, kept_among,
 }
 
 // A place that items are packed upward from: a kept item, or the start of the list and the range.

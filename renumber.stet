@@ -66,7 +66,7 @@ pub fn NoRoom.needed(self) -> Int { @last - @first + 1 }
 // Returns the fewest changes that give the items valid numbers, in the order of the list. If no
 // numbering is valid, it fails with the first stretch that it finds to have too little room.
 pub fn plan(items: [Item], rules: Rules) -> List<Change> fails NoRoom {
-  // The changes give a valid numbering, and each of them is needed to get it.
+  // The changes give a valid numbering, and each of them really changes a number.
   claim if succeeds { is_valid(applied(result, items), items, rules) }
   claim if succeeds { are_real(result, items) }
 
@@ -86,7 +86,7 @@ pub fn plan(items: [Item], rules: Rules) -> List<Change> fails NoRoom {
 
   claim if fails stretch { has_too_little_room(stretch, items, rules) }
 
-  // Apart from those rules, the harms: a lock is overwritten, or two items share a number.
+  // Whatever the rules say, no lock is overwritten, and no two items share a number.
   claim if succeeds {
     every change in result { items[change.index] is not :locked(_) }
   }

@@ -105,3 +105,8 @@ test "reserved numbers may be unsorted, repeated or out of range" {
   rules = Rules { low: 1, high: 4, reserved: [9, 3, 1, 3, -7] }
   expect plan([:new, :new], rules).map(change => change.to) == [2, 4]
 }
+
+test "an item may be given the number that another gives up" {
+  changes = plan([:locked(10), :new, :locked(30), :numbered(20)], Rules { low: 1, high: 99 })
+  expect changes == [Change { index: 1, from: none, to: 20 }, Change { index: 3, from: 20, to: 50 }]
+}

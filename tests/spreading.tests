@@ -89,3 +89,8 @@ test "no number in the middle half of a gap is rounder than the one chosen" {
     }
   }
 }
+
+test "an appended item is spread through the rest of the range" {
+  changes = renumber.plan([:numbered(30), :new], Rules { low: 1, high: 999 })
+  expect changes.map(change => change.to) == [500]
+}
