@@ -13,7 +13,7 @@
 3. A locked number never changes.
 4. No valid numbering changes fewer of my items.
 5. I'm refused only if no valid numbering exists, and I'm told a stretch that really has too little
-   room.
+   room, with no lock inside it.
 6. I get only real changes: one for each item whose number is new or different, and no others.
 
 ## Other rules

@@ -9,7 +9,7 @@ part proofs/keeping, proofs/refusing
 import ./packing { Packing, packed, packing_keeps_order, packing_resumes }
 import ./renumber { Cause, Item, NoRoom, Rules }
 import ./renumber {
-  fit_between, has_number, has_too_little_room, holds_exactly, is_valid, kept_among,
+  fit_between, has_number, has_too_little_room, holds_exactly, is_valid, kept_among, stops_at_locks,
 }
 
 // A place that items are packed upward from: a kept item, or the start of the list and the range.
@@ -50,6 +50,7 @@ pub fn keep_most(items: [Item], packing: Packing) -> List<Int> fails NoRoom {
   }
 
   claim if fails stretch { has_too_little_room(stretch, items, rules) }
+  claim if fails stretch { stops_at_locks(stretch, items) }
 
   if items.is_empty() { return [] }
   start = Anchor { index: 0, number: packing.rules.low, kept: proof_only(0) }

@@ -40,7 +40,8 @@ pub data Change { index: Size, from: Int?, to: Int }
 
 // Why a request is impossible: the items from index `first` to `last` need numbers from `low` to
 // `high`, and the rules leave room there for only `room` of them. All four ends are included. Each
-// end of the stretch is a locked item, or else an end of the list and of the range.
+// end of the stretch is a locked item, or else an end of the list and of the range. No item between
+// its ends is locked.
 pub data NoRoom { first: Size, last: Size, low: Int, high: Int, room: Size, cause: Cause }
 
 pub type Cause = too_many_items | locks_out_of_order | lock_out_of_range | lock_reserved
@@ -85,6 +86,7 @@ pub fn plan(items: [Item], rules: Rules) -> List<Change> fails NoRoom {
   }
 
   claim if fails stretch { has_too_little_room(stretch, items, rules) }
+  claim if fails stretch { stops_at_locks(stretch, items) }
 
   // Whatever the rules say, no lock is overwritten, and no two items share a number.
   claim if succeeds {
@@ -183,6 +185,17 @@ pub spec fn has_too_little_room(stretch: NoRoom, items: [Item], rules: Rules) ->
     and (items[last] == :locked(high) or (last == items.size - 1 and high == rules.high))
     and holds_exactly(room, low, high, rules)
     and room < last - first + 1
+}
+
+// The stretch never reaches past a lock, either in the list or in the numbers that it names.
+pub spec fn stops_at_locks(stretch: NoRoom, items: [Item]) -> Bool {
+  every index, item in items {
+    if item is :locked(number) {
+      not (stretch.first < index < stretch.last)
+        and (if index == stretch.first { number == stretch.low })
+        and (if index == stretch.last { number == stretch.high })
+    }
+  }
 }
 
 // The items' numbers once the changes have been made. `are_real` rules out the stand-in 0.

@@ -70,6 +70,14 @@ test "a refusal names a stretch at either end of the list" {
     == "no room for items 1 to 3: the numbers from 98 to 99 can hold 2, not 3"
 }
 
+test "a refusal stops at the nearest locks, even if a wider stretch is short of room too" {
+  items: List<Item> = [:locked(1), :locked(2), :new, :locked(3), :locked(4)]
+  expect refusal(items, Rules { low: 1, high: 4 })
+    == "no room for items 1 to 3: the numbers from 2 to 3 can hold 2, not 3"
+  expect refusal([:locked(2), :new, :new, :new], Rules { low: 1, high: 3 })
+    == "no room for items 0 to 3: the numbers from 2 to 3 can hold 2, not 4"
+}
+
 test "a range whose ends are the wrong way round holds nothing" {
   expect refusal([:new], Rules { low: 5, high: 4 })
     == "no room for item 0: the numbers from 5 to 4 can hold 0, not 1"

@@ -7,7 +7,7 @@ spec fn is_fixed(anchor: Anchor, items: [Item], rules: Rules) -> Bool {
   anchor.index < items.size
     and anchor.number >= rules.low
     and (items[anchor.index] == :locked(anchor.number)
-      or (anchor.index == 0 and anchor.number == rules.low))
+      or (anchor.kept == 0 and anchor.index == 0 and anchor.number == rules.low))
 }
 
 proof fn nothing_fits(number: Int, rules: Rules) {

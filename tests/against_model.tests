@@ -20,8 +20,19 @@ fn expect_agreement(items: [Item], rules: Rules) {
 
 fn expect_too_little_room(items: [Item], rules: Rules, stretch: NoRoom) {
   NoRoom { first, last, low, high, room, cause } = stretch
-  expect items[first] == :locked(low) or (first == 0 and low == rules.low)
-  expect items[last] == :locked(high) or (last == items.size - 1 and high == rules.high)
+  expect if items[first] is :locked(number) {
+    low == number
+  } else {
+    first == 0 and low == rules.low
+  }
+
+  expect if items[last] is :locked(number) {
+    high == number
+  } else {
+    last == items.size - 1 and high == rules.high
+  }
+
+  for inside in first + 1..last { expect items[inside] is not :locked(_) }
   expect room < stretch.needed() and stretch.needed() == items[first..=last].size
   expect model.fits(room, low, high, rules) and not model.fits(room + 1, low, high, rules)
   expect match cause {
