@@ -19,9 +19,10 @@
 ## Other rules
 - An old number that is out of range, repeated or out of order isn't an error. Its item just moves.
 - A lock on a number that no item may have is refused as a stretch of that one item, with no room.
+  If the number is both reserved and out of range, the cause is that it's reserved.
 - Where several numberings change equally few items, which one is returned isn't promised, but the
   same request always gets the same answer.
-- If several stretches have too little room, only the first that is found is named.
+- If several stretches have too little room, only the one that ends first in the list is named.
 - A range whose `low` is above its `high` holds nothing. An empty list is never refused.
 - New numbers are spread through the gaps at the ends of the list too, so an item appended after 30
   in a range up to 999 gets 500, and not 40.

@@ -57,7 +57,7 @@ These hold for every call of `plan`, and are its claims in renumber.stet.
 - A locked number never changes.
 - No valid numbering changes fewer items.
 - Every new item gets a number, no item is changed twice, and no change leaves a number as it was.
-- A request is refused only if no valid numbering exists. The stretch that's named ends at locks or at the ends of the list and range, and never reaches past a lock. Its `room` is exactly how many items it can hold, which is too few.
+- A request is refused only if no valid numbering exists. The stretch that's named ends at locks or at the ends of the list and range, and never reaches past a lock. Its `room` is exactly how many items it can hold, which is too few. Its `cause` blames a lock exactly when that lock is reserved, out of range or out of order.
 - `plan` always ends, and never panics, short of running out of memory.
 
-How evenly the new numbers are spread and how round they are is only tested, as are a refusal's `cause`, `needed()` and message. Speed is only measured. That `spacing` is at least 1 is checked when the `Rules` are made. The tests also compare `plan` with a slow version that tries every number for every item.
+How evenly the new numbers are spread and how round they are is only tested, as are a refusal's `needed()` and message, and which stretch is named when several are short. Speed is only measured. That `spacing` is at least 1 is checked when the `Rules` are made. The tests also compare `plan` with a slow version that tries every number for every item.

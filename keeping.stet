@@ -9,7 +9,8 @@ part proofs/keeping, proofs/refusing
 import ./packing { Packing, packed, packing_keeps_order, packing_resumes }
 import ./renumber { Cause, Item, NoRoom, Rules }
 import ./renumber {
-  fit_between, has_number, has_too_little_room, holds_exactly, is_valid, kept_among, stops_at_locks,
+  fit_between, has_number, has_too_little_room, has_true_cause, holds_exactly, is_allowed, is_valid,
+  kept_among, stops_at_locks,
 }
 
 // A place that items are packed upward from: a kept item, or the start of the list and the range.
@@ -51,6 +52,7 @@ pub fn keep_most(items: [Item], packing: Packing) -> List<Int> fails NoRoom {
 
   claim if fails stretch { has_too_little_room(stretch, items, rules) }
   claim if fails stretch { stops_at_locks(stretch, items) }
+  claim if fails stretch { has_true_cause(stretch, items, rules) }
 
   if items.is_empty() { return [] }
   start = Anchor { index: 0, number: packing.rules.low, kept: proof_only(0) }
@@ -181,6 +183,11 @@ fn crowded(from: Anchor, last: Size, high: Int, packing: Packing) -> NoRoom {
     result.high == high
   claim result.room <= last - from.index,
     holds_exactly(result.room, from.number, high, packing.rules)
+  claim if from.number > high and packing.rules.low <= packing.rules.high {
+    result.cause is :locks_out_of_order
+  } else {
+    result.cause is :too_many_items
+  }
 
   var room = 0
   while packing.lowest(from.number, room) <= high {

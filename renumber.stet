@@ -87,6 +87,7 @@ pub fn plan(items: [Item], rules: Rules) -> List<Change> fails NoRoom {
 
   claim if fails stretch { has_too_little_room(stretch, items, rules) }
   claim if fails stretch { stops_at_locks(stretch, items) }
+  claim if fails stretch { has_true_cause(stretch, items, rules) }
 
   // Whatever the rules say, no lock is overwritten, and no two items share a number.
   claim if succeeds {
@@ -152,6 +153,10 @@ pub spec fn is_valid(numbers: [Int], items: [Item], rules: Rules) -> Bool {
   }
 }
 
+pub spec fn is_allowed(number: Int, rules: Rules) -> Bool {
+  rules.low <= number <= rules.high and not rules.reserved.has(number)
+}
+
 pub spec fn has_number(item: Item, number: Int) -> Bool {
   item is :numbered(own) | :locked(own) and own == number
 }
@@ -195,6 +200,26 @@ pub spec fn stops_at_locks(stretch: NoRoom, items: [Item]) -> Bool {
         and (if index == stretch.first { number == stretch.low })
         and (if index == stretch.last { number == stretch.high })
     }
+  }
+}
+
+// A lock is blamed exactly when it's at fault. One that is both reserved and out of range counts as
+// reserved.
+pub spec fn has_true_cause(stretch: NoRoom, items: [Item], rules: Rules) -> Bool {
+  NoRoom { first, last, low, high, cause, .. } = stretch
+  if not (first <= last < items.size) { return false }
+
+  is_one_lock = first == last and items[first] == :locked(low)
+  are_reversed = items[first] == :locked(low) and items[last] == :locked(high) and low > high
+  are_allowed = (if items[first] is :locked(number) { is_allowed(number, rules) })
+    and if items[last] is :locked(number) { is_allowed(number, rules) }
+
+  match cause {
+    :lock_reserved => is_one_lock and rules.reserved.has(low)
+    :lock_out_of_range =>
+      is_one_lock and not rules.reserved.has(low) and not (rules.low <= low <= rules.high)
+    :locks_out_of_order => are_allowed and are_reversed
+    :too_many_items => are_allowed and not are_reversed
   }
 }
 

@@ -92,6 +92,25 @@ test "a refusal says what is wrong with the locks" {
     == "no room for items 0 to 1: the numbers from 50 to 54 can hold 1, not 2"
 }
 
+test "two locks on one number are short of room, and not out of order" {
+  expect refusal([:locked(50), :locked(50)], Rules { low: 1, high: 99 })
+    == "no room for items 0 to 1: the numbers from 50 to 50 can hold 1, not 2"
+}
+
+test "of several stretches with too little room, the one that ends first is named" {
+  rules = Rules { low: 1, high: 99, reserved: [100] }
+  expect refusal([:new, :locked(1), :new, :locked(2), :locked(100)], rules)
+    == "no room for items 0 to 1: the numbers from 1 to 1 can hold 1, not 2"
+
+  // Two stretches end at this lock, which is also both reserved and out of range.
+  expect refusal([:locked(99), :new, :new, :locked(100)], rules)
+    == "item 3 is locked at 100, which is reserved"
+}
+
+test "a spacing below 1 can't be made" {
+  expect Spacing.of(0) is none and Spacing.of(-1) is none and Spacing.of(1) is not none
+}
+
 test "a reserved number takes up room" {
   items: List<Item> = [:numbered(10), :new, :numbered(12), :numbered(14)]
   expect changed_indexes(items, Rules { low: 10, high: 14 }) == [1]

@@ -14,10 +14,6 @@ spec fn Anchor.first_after(self) -> Int {
   if @kept == 0 { 0 } else { @index + 1 }
 }
 
-spec fn is_allowed(number: Int, rules: Rules) -> Bool {
-  rules.low <= number <= rules.high and not rules.reserved.has(number)
-}
-
 spec fn has_no_locks(items: [Item], from: Int, to: Int) -> Bool {
   every index, item in items {
     if from <= index < to { item is not :locked(_) }

@@ -6,7 +6,7 @@ part of keeping
 spec fn is_fixed(anchor: Anchor, items: [Item], rules: Rules) -> Bool {
   anchor.index < items.size
     and anchor.number >= rules.low
-    and (items[anchor.index] == :locked(anchor.number)
+    and ((items[anchor.index] == :locked(anchor.number) and is_allowed(anchor.number, rules))
       or (anchor.kept == 0 and anchor.index == 0 and anchor.number == rules.low))
 }
 

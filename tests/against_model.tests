@@ -7,6 +7,7 @@ fn expect_agreement(items: [Item], rules: Rules) {
   changes = renumber.plan(items, rules) catch stretch {
     expect fewest is none
     expect_too_little_room(items, rules, stretch)
+    expect_nothing_wrong_before(items[..stretch.last], rules)
     return
   }
 
@@ -42,6 +43,12 @@ fn expect_too_little_room(items: [Item], rules: Rules, stretch: NoRoom) {
     :lock_out_of_range => items[first] == :locked(low) and not (rules.low <= low <= rules.high)
     :lock_reserved => items[first] == :locked(low) and rules.reserved.has(low)
   }
+}
+
+// Any earlier stretch would end at one of these items' locks.
+fn expect_nothing_wrong_before(earlier: [Item], rules: Rules) {
+  latest_lock = earlier.find_last_where(item => item is :locked(_)) else return
+  expect model.fewest_changes(earlier[..=latest_lock], rules) is not none
 }
 
 test "every list of up to four items in a small range agrees with the model" {
