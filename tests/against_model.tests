@@ -1,6 +1,7 @@
 import random
-import renumber { Item, NoRoom, Rules }
+import renumber { Change, Item, NoRoom, Rules }
 import ./model
+import ./spreading_model
 
 fn expect_agreement(items: [Item], rules: Rules) {
   fewest = model.fewest_changes(items, rules)
@@ -16,6 +17,24 @@ fn expect_agreement(items: [Item], rules: Rules) {
   for at, change in changes {
     expect change.from == model.old_number(items[change.index]) and change.from != change.to
     expect at == 0 or changes[at - 1].index < change.index
+  }
+
+  expect_plain_spreading(items, rules, changes)
+}
+
+// Each run of changed items fills one gap.
+fn expect_plain_spreading(items: [Item], rules: Rules, changes: [Change]) {
+  numbers = model.apply(items, changes)
+  var first = 0
+  for end in 0..=items.size {
+    if changes.any(change => change.index == end) { continue }
+    if first < end {
+      below: i128 = if first > 0 { numbers[first - 1] } else { rules.low - rules.spacing }
+      above: i128 = if end < items.size { numbers[end] } else { rules.high + rules.spacing }
+      expect numbers[first..end] == spreading_model.spread(end - first, below, above, rules)
+    }
+
+    first = end + 1
   }
 }
 

@@ -1,4 +1,6 @@
+import random
 import renumber { Item, Rules }
+import ./spreading_model
 
 fn fresh(count: Size, rules: Rules) -> List<Int> {
   renumber.plan(List.filled(count, Item.new), rules).map(change => change.to)
@@ -93,4 +95,47 @@ test "no number in the middle half of a gap is rounder than the one chosen" {
 test "an appended item is spread through the rest of the range" {
   changes = renumber.plan([:numbered(30), :new], Rules { low: 1, high: 999 })
   expect changes.map(change => change.to) == [500]
+}
+
+// Scattered numbers, a block, and a run of round numbers, any of which may be empty.
+fn random_reserved(edit rng: random.Rng, low: Int, width: Int) -> List<Int> {
+  var reserved =
+    List.filled_by(rng.below(1 + width / (1 + rng.below(40))), _ => low + rng.below(width))
+  for unit in [1, 5, 10, 50] {
+    if rng.below(3) > 0 { continue }
+    from = rng.below(width)
+    for number in low + from..=low + (from + rng.below(width - from)) {
+      if number % unit == 0 { reserved.push(number) }
+    }
+  }
+
+  reserved
+}
+
+test "several items among reserved numbers are spread as the model says" (seed: u64) {
+  var rng = random.new(seed)
+  for low in [1, -170, 999_999_900, Int.min_value(), Int.max_value() - 399] {
+    width = 1 + rng.below(400)
+    spacing = if rng.below(2) == 0 { 1 } else { 1 + rng.below(12) }
+    reserved = random_reserved(edit rng, low, width)
+    rules = Rules { low, high: low + (width - 1), spacing, reserved }
+
+    // Each item uses up at most a spacing's worth of the free numbers, so these always fit.
+    free = width - Set.of(reserved).size
+    count = rng.below(1 + min(free.ceil_div(spacing), 12))
+    if count == 0 { continue }
+    expect fresh(count, rules)
+      == spreading_model.spread(count, i128(low) - spacing, i128(rules.high) + spacing, rules)
+  }
+}
+
+test "reserved numbers don't count toward a gap's width, however many there are" {
+  for count in 0..1000 {
+    rules = Rules { low: 1 - count, high: 7, reserved: List.filled_by(count, at => -at) }
+    expect fresh(3, rules) == [2, 4, 6]
+  }
+}
+
+test "an even position that is reserved moves up to the next unreserved number" {
+  expect fresh(1, Rules { low: 1, high: 4, reserved: [2] }) == [3]
 }
