@@ -6,6 +6,10 @@
   number is just never handed out.
 - **May one item be given the number that another has just given up?** Here it may, since forbidding
   that would sometimes change more items, or refuse a request that has a valid numbering.
+- **Should reserved numbers count toward the half step that a round number keeps from its
+  neighbors?** Here they do, though they don't count toward the step itself. So with 1 to 499
+  reserved in a range of 1 to 999, a lone item gets 500, and the next one inserted before it moves
+  it. Leaving them out would give it 700, and would change some of the numbers that callers get today.
 
 ## Rules that must always hold
 1. My numbers rise along the list, at least the spacing apart.

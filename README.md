@@ -38,7 +38,11 @@ With `spacing: 10`, it prints `no room for items 0 to 5: the numbers from 10 to 
 **Apply the changes together.** One item may get the number that another is giving up, so a column with a unique index needs that check put off until all are made.
 
 ## How new numbers are chosen
-The items in each gap are spread evenly over its unreserved numbers. They go on multiples of the largest of 5, 10, 50, 100 and so on that still leaves them the spacing, and half of an even step, from their neighbors. If none does, they go on plain whole numbers.
+Each run of changed items fills the gap between two neighbors. An end of the range counts as a neighbor that is one spacing outside it, so with a spacing of 1, the range 1 to 100 is the gap between 0 and 101.
+
+1. **Even positions.** The items' even positions cut the gap into equal steps, rounded to whole numbers, with halves going down. Reserved numbers don't count toward a step, except those that are less than the spacing from a neighbor, where no item could go anyway.
+2. **The roundest grid.** The items go on unreserved multiples of the largest of 5, 10, 50, 100 and so on, up to 5 × 10^18, that can keep them all the spacing, and half a step, from each other and from the neighbors. If none can, they go on plain whole numbers, and keep just the spacing.
+3. **The nearest number.** From the last item back, each takes the number on that grid that is nearest its even position and leaves room for the items before it. Of two that are equally near, it takes the lower.
 
 | Between | New items | They get |
 |-|-|-|
@@ -47,6 +51,8 @@ The items in each gap are spread evenly over its unreserved numbers. They go on 
 | 90 and 130 | 1 | 100 |
 | 99 and 200 | 1 | 150, since 100 would leave no room after 99 |
 | The ends of the range 1 to 999 | 4 | 200, 400, 600, 800 |
+| The ends of the range 1 to 100 | 20 | 5, 10, 14, 19 and so on, since multiples of 5 would end at 100, less than half a step from 101 |
+| The ends of the range 1 to 104 | 20 | 5, 10, 15, 20 and so on |
 
 ## Speed
 A million items took 0.02 to 0.3 seconds with nothing reserved. The slowest case measured, a million shuffled items among a million scattered reserved numbers, took 6 seconds. The width of the range matters little. test/large.stet has these cases.

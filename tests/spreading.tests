@@ -92,6 +92,55 @@ test "no number in the middle half of a gap is rounder than the one chosen" {
   }
 }
 
+// The middle of each gap is a multiple of a smaller unit, which would be chosen in its place.
+test "every unit is used, up to the largest that an Int holds" {
+  for unit in spreading_model.round_units() {
+    expect between(0, 1, unit / 5 * 7) == [unit]
+    expect between(-(unit / 5 * 7), 1, 0) == [-unit]
+  }
+}
+
+// Whether `count` multiples of `unit` can be `margin` from each other and from both ends.
+fn fit_on(unit: Int, count: Int, below: Int, above: Int, margin: Int) -> Bool {
+  lowest = i128((below + margin).ceil_div(unit)) * unit
+  step = i128(margin.ceil_div(unit)) * unit
+  lowest + step * (count - 1) + margin <= above
+}
+
+test "several items go on the roundest grid that fits, in gaps of every size" (seed: u64) {
+  var rng = random.new(seed)
+  for zeros in 0..=17 {
+    scale = 10.pow(zeros)
+    count = 1 + rng.below(20)
+    spacing = if rng.below(2) == 0 { 1 } else { 1 + rng.below(scale) }
+    below = rng.below(40 * scale) - 20 * scale
+    above = below + (count + 1) * spacing + rng.below(40 * scale)
+    numbers = between(below, count, above, spacing)
+
+    margin = max(spacing, (above - below).ceil_div(2 * (count + 1)))
+    for unit in spreading_model.round_units() {
+      if fit_on(unit, count, below, above, margin) {
+        expect numbers.all(number => number % unit == 0)
+      }
+    }
+
+    all = [below] + numbers + [above]
+    for at in 1..all.size { expect all[at] - all[at - 1] >= margin }
+  }
+}
+
+test "an end of the range is a neighbor that is one spacing outside it" {
+  // The last of 5, 10, 15 and so on would be 100, which is less than half a step from 101.
+  expect fresh(20, Rules { low: 1, high: 100 })[..4] == [5, 10, 14, 19]
+  expect fresh(20, Rules { low: 1, high: 104 }) == List.filled_by(20, at => 5 * (at + 1))
+  expect fresh(3, Rules { low: 11, high: 17, spacing: 2 }) == between(9, 3, 19, spacing: 2)
+}
+
+test "half a step from a neighbor is a plain difference, which includes reserved numbers" {
+  reserved = List.filled_by(499, at => 1 + at)
+  expect fresh(1, Rules { low: 1, high: 999, reserved }) == [500]
+}
+
 test "an appended item is spread through the rest of the range" {
   changes = renumber.plan([:numbered(30), :new], Rules { low: 1, high: 999 })
   expect changes.map(change => change.to) == [500]
