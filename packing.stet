@@ -75,6 +75,12 @@ pub fn Packing.is_reserved(self, number: Int) -> Bool {
 
 // The reserved numbers from `low` to `high`, in ascending order.
 pub fn Packing.reserved_between(self, low: i128, high: i128) -> [Int] {
+  claim is_ascending(result)
+  claim every number in result { low <= number <= high and @rules.reserved.has(number) }
+  claim every number in @rules.reserved {
+    if low <= number <= high { result.has(number) }
+  }
+
   rest = @reserved[@reserved.partition_point(number => number < low)..]
   rest[..rest.partition_point(number => number <= high)]
 }

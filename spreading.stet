@@ -1,6 +1,9 @@
 // Moves the new numbers from where they were packed to round numbers, spread through their gaps.
 
-import ./packing { Packing }
+part proofs/spreading
+
+import ./packing { Packing, is_ascending }
+import ./placement { Run }
 import ./renumber { Item, Rules, has_number, is_valid, numbers_rise }
 
 // 5, 10, 50, 100 and so on, as far as an Int goes. Each divides the next.
@@ -43,6 +46,7 @@ pub fn spread(items: [Item], edit numbers: [Int], packing: Packing) {
 
 fn spread_in_gap(edit numbers: [Int], gap: Gap, packing: Packing) {
   spec rules = packing.rules
+  spec run = gap.run(numbers.size, rules)
 
   proved require is_in_range(gap, rules), fill_gap(numbers, gap, rules.spacing, rules)
   claim fill_gap(numbers, gap, rules.spacing, rules)
@@ -50,6 +54,7 @@ fn spread_in_gap(edit numbers: [Int], gap: Gap, packing: Packing) {
   spacing = i128(packing.rules.spacing)
   reserved = packing.reserved_between(gap.below + spacing, gap.above - spacing)
   width = gap.above - gap.below - reserved.size
+  proof measuring(gap.above, reserved.size, reserved, run)
 
   // A round number is worth giving up half of an even step for, but no more, since a number that
   // hugs its neighbor leaves no room for the next insertion.
@@ -65,7 +70,7 @@ fn spread_in_gap(edit numbers: [Int], gap: Gap, packing: Packing) {
   }
 
   // Each item only moves up, so those before it still fit.
-  targets = evenly_spaced(numbers.size, gap.below, width, reserved)
+  targets = evenly_spaced(numbers.size, gap.below, width, reserved, proof_only(run))
   var next = gap.above
   for index in reverse 0..numbers.size {
     invariant fill_gap(numbers, gap, grid.margin, rules)
@@ -105,11 +110,39 @@ fn pack_on_grid(count: Size, gap: Gap, grid: Grid, packing: Packing) -> List<Int
 
 // Returns the `count` numbers that cut a gap into equal steps. Reserved numbers don't count toward
 // its width, or the items that fell in a reserved block would pile up at the block's edges.
-fn evenly_spaced(count: Size, below: i128, width: i128, reserved: [Int]) -> List<i128> {
+fn evenly_spaced(
+  count: Size,
+  below: i128,
+  width: i128,
+  reserved: [Int],
+  run: ProofOnly<Run>,
+) -> List<i128> {
+  proved require run.count == count,
+    run.below == below,
+    run.width() == width,
+    width >= 0,
+    are_skipped(reserved, run)
+  claim result.size == count, every index, target in result { run.is_even_position(index, target) }
+
   var targets = List<i128>(), skipped = 0
   for step in 1..=count {
+    invariant targets.size == step - 1,
+      every index, target in targets { run.is_even_position(index, target) }
+    invariant 0 <= skipped <= reserved.size
+    invariant skipped == 0
+      or reserved[skipped - 1] < below + (width * step + count / 2) / (count + 1) + skipped
+
     plain = below + (width * step + count / 2) / (count + 1)
-    while skipped < reserved.size and reserved[skipped] <= plain + skipped { skipped += 1 }
+    while skipped < reserved.size and reserved[skipped] <= plain + skipped {
+      invariant 0 <= skipped <= reserved.size
+      invariant skipped == 0 or reserved[skipped - 1] < plain + skipped
+
+      skipped += 1
+    }
+
+    proof measuring(plain + skipped, skipped, reserved, run)
+    prove not reserved.has(plain + skipped)
+    prove run.is_even_position(step - 1, plain + skipped)
     targets.push(plain + skipped)
   }
 

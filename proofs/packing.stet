@@ -14,7 +14,7 @@ pub proof fn packing_resumes(rules: Rules, start: Int, done: Int, more: Int) {
   claim packed(rules, start, done + more) == packed(rules, packed(rules, start, done), more)
 }
 
-spec fn is_ascending(numbers: [Int]) -> Bool {
+pub spec fn is_ascending(numbers: [Int]) -> Bool {
   every j in 0..numbers.size {
     every i in 0..j { numbers[i] < numbers[j] }
   }
