@@ -27,3 +27,53 @@ pub spec fn Run.is_even_position(self, index: Int, number: Int) -> Bool {
   error = @distance_to(number) * steps - @width() * (index + 1)
   not @skips(number) and -steps <= 2 * error < steps
 }
+
+// The grids' units, by level: 1, 5, 10, 50, 100 and so on.
+pub spec fn unit_at(level: Int) -> Int {
+  claim result >= 1
+
+  if level <= 0 {
+    1
+  } else if level % 2 == 1 {
+    5 * unit_at(level - 1)
+  } else {
+    2 * unit_at(level - 1)
+  }
+}
+
+// Its unit is 5 * 10^18, which is the last that an Int holds.
+pub const top_level = 37
+
+// How far items on this level's grid stay from their neighbors.
+pub spec fn Run.margin_at(self, level: Int) -> Int {
+  claim result >= @rules.spacing
+
+  if level <= 0 or @count <= 0 { return @rules.spacing }
+  max(@rules.spacing, @width().ceil_div(2 * (@count + 1)))
+}
+
+pub spec fn is_multiple(number: Int, unit: Int) -> Bool { unit > 0 and number.floor_mod(unit) == 0 }
+
+// The numbers are unreserved multiples of the level's unit, and keep its margin.
+pub spec fn Run.is_on_grid(self, numbers: [Int], level: Int) -> Bool {
+  margin = @margin_at(level)
+  numbers.size == @count
+    and (every number in numbers {
+      is_multiple(number, unit_at(level))
+        and not @rules.reserved.has(number)
+        and @below + margin <= number <= @above - margin
+    })
+    and every index in 1..numbers.size { numbers[index] - numbers[index - 1] >= margin }
+}
+
+// The items can't all go on any grid that is rounder than this level's.
+pub spec fn Run.fits_nothing_rounder(self, level: Int) -> Bool {
+  every rounder in level + 1..=top_level {
+    every rival: [Int] { not @is_on_grid(rival, rounder) }
+  }
+}
+
+// The numbers are on the roundest grid that fits.
+pub spec fn Run.is_well_spread(self, numbers: [Int]) -> Bool {
+  any level in 0..=top_level { @is_on_grid(numbers, level) and @fits_nothing_rounder(level) }
+}

@@ -3,7 +3,7 @@
 part proofs/spreading
 
 import ./packing { Packing, is_ascending }
-import ./placement { Run }
+import ./placement { Run, is_multiple, top_level, unit_at }
 import ./renumber { Item, Rules, has_number, is_valid, numbers_rise }
 
 // 5, 10, 50, 100 and so on, as far as an Int goes. Each divides the next.
@@ -49,7 +49,7 @@ fn spread_in_gap(edit numbers: [Int], gap: Gap, packing: Packing) {
   spec run = gap.run(numbers.size, rules)
 
   proved require is_in_range(gap, rules), fill_gap(numbers, gap, rules.spacing, rules)
-  claim fill_gap(numbers, gap, rules.spacing, rules)
+  claim fill_gap(numbers, gap, rules.spacing, rules), run.is_well_spread(numbers)
 
   spacing = i128(packing.rules.spacing)
   reserved = packing.reserved_between(gap.below + spacing, gap.above - spacing)
@@ -60,20 +60,29 @@ fn spread_in_gap(edit numbers: [Int], gap: Gap, packing: Packing) {
   // hugs its neighbor leaves no room for the next insertion.
   half_step = (width - 1) / (2 * (numbers.size + 1)) + 1
   var grid = Grid { unit: 1, margin: spacing }
-  for unit in round_units {
-    invariant grid.unit > 0, grid.margin >= spacing, fill_gap(numbers, gap, grid.margin, rules)
+  spec var level = 0
+  for at, unit in round_units {
+    invariant level == at, grid.is_at(level, run), run.is_on_grid(numbers, level)
 
     rounder = Grid { unit, margin: max(spacing, half_step) }
-    packed = pack_on_grid(numbers.size, gap, rounder, packing) else break
+    proof units_are_listed(at)
+    packed = pack_on_grid(numbers.size, gap, rounder, proof_only(at + 1), packing) else {
+      proof nothing_rounder_fits(level, run)
+      break
+    }
+
     numbers.copy_from(packed)
     grid = rounder
+    spec level += 1
   }
+
+  prove run.is_on_grid(numbers, level) and run.fits_nothing_rounder(level)
 
   // Each item only moves up, so those before it still fit.
   targets = evenly_spaced(numbers.size, gap.below, width, reserved, proof_only(run))
   var next = gap.above
   for index in reverse 0..numbers.size {
-    invariant fill_gap(numbers, gap, grid.margin, rules)
+    invariant run.is_on_grid(numbers, level)
     invariant next == if index < numbers.size { numbers[index] } else { gap.above }
 
     numbers[index] =
@@ -83,12 +92,23 @@ fn spread_in_gap(edit numbers: [Int], gap: Gap, packing: Packing) {
 }
 
 // Returns the lowest numbers that `count` items can have on the grid, or none if they don't fit.
-fn pack_on_grid(count: Size, gap: Gap, grid: Grid, packing: Packing) -> List<Int>? {
+fn pack_on_grid(
+  count: Size,
+  gap: Gap,
+  grid: Grid,
+  level: ProofOnly<Int>,
+  packing: Packing,
+) -> List<Int>? {
   spec rules = packing.rules
+  spec run = gap.run(count, rules)
 
-  proved require count > 0, is_in_range(gap, rules), grid.unit > 0, grid.margin >= rules.spacing
+  proved require count > 0, is_in_range(gap, rules), grid.is_at(level, run)
   claim if result is some(numbers) {
-    numbers.size == count and fill_gap(numbers, gap, grid.margin, rules)
+    run.is_on_grid(numbers, level) and are_lowest(numbers, level, run)
+  }
+
+  claim if result is none {
+    every rival: [Int] { not run.is_on_grid(rival, level) }
   }
 
   var numbers = List<Int>(), previous = gap.below
@@ -96,10 +116,29 @@ fn pack_on_grid(count: Size, gap: Gap, grid: Grid, packing: Packing) -> List<Int
   for done in 0..count {
     invariant numbers.size == done, previous == if done > 0 { numbers[done - 1] } else { gap.below }
     invariant previous >= gap.below, done == 0 or fill_gap(numbers, gap, grid.margin, rules)
+    invariant every number in numbers { is_multiple(number, grid.unit) }
+    invariant are_lowest(numbers, level, run)
 
     var number = previous + grid.margin
     number += (-number).floor_mod(grid.unit)
-    while number <= highest and packing.is_reserved(Int(number)) { number += grid.unit }
+    proof rounding_up(previous + grid.margin, grid.unit)
+    proof nothing_between(number, grid.unit)
+    while number <= highest and packing.is_reserved(Int(number)) {
+      invariant number >= previous + grid.margin, is_multiple(number, grid.unit)
+      invariant are_taken(previous + grid.margin, number, grid.unit, rules)
+
+      proof next_multiples(number, grid.unit)
+      proof nothing_between(number, grid.unit)
+      number += grid.unit
+    }
+
+    prove every rival: [Int] {
+      if run.is_on_grid(rival, level) { number <= rival[done] }
+    } by {
+      prove previous + grid.margin <= rival[done]
+      prove is_multiple(rival[done], grid.unit) and not rules.reserved.has(rival[done])
+    }
+
     if number > highest { return none }
     numbers.push(Int(number))
     previous = number
@@ -149,22 +188,32 @@ fn evenly_spaced(
   targets
 }
 
-// Of the unreserved numbers from `low` to `high` that are a whole number of units above `low`,
-// returns the nearest to `target`, or the lower of two. `low` itself has to be unreserved.
+// Of the unreserved multiples of `unit` from `low` to `high`, returns the nearest to `target`, or
+// the lower of two.
 fn nearest_free(target: i128, low: Int, high: Int, unit: Int, packing: Packing) -> Int {
-  proved require low <= high, unit > 0, not packing.rules.reserved.has(low)
-  claim low <= result <= high, not packing.rules.reserved.has(result)
+  proved require low <= high, is_multiple(low, unit), not packing.rules.reserved.has(low)
+  claim low <= result <= high, is_multiple(result, unit), not packing.rules.reserved.has(result)
 
   wanted = target.clamp(low, high)
   var down = wanted - (wanted - low) % unit
   var up = down + unit
+  proof rounding_down(wanted, low, unit)
+  proof next_multiples(down, unit)
   while packing.is_reserved(Int(down)) {
-    invariant low <= down <= high and (down - low) % unit == 0
+    invariant low <= down <= high and is_multiple(down, unit)
 
+    proof next_multiples(down, unit)
+    proof multiples_are_apart(down, low, unit)
     down -= unit
   }
 
-  while up <= high and packing.is_reserved(Int(up)) { up += unit }
+  while up <= high and packing.is_reserved(Int(up)) {
+    invariant up > wanted, is_multiple(up, unit)
+
+    proof next_multiples(up, unit)
+    up += unit
+  }
+
   Int(if up <= high and up - wanted < wanted - down { up } else { down })
 }
 

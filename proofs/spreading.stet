@@ -35,3 +35,95 @@ proof fn measuring(number: Int, passed: Int, reserved: [Int], run: Run) {
     }
   }
 }
+
+spec fn Grid.is_at(self, level: Int, run: Run) -> Bool {
+  @unit == unit_at(level) and @margin == run.margin_at(level)
+}
+
+// No numbers on the same grid put any of the first items lower.
+spec fn are_lowest(numbers: [Int], level: Int, run: Run) -> Bool {
+  every rival: [Int] {
+    if run.is_on_grid(rival, level) {
+      numbers.size <= rival.size
+        and every index in 0..numbers.size { numbers[index] <= rival[index] }
+    }
+  }
+}
+
+proof fn units_are_listed(at: Int) {
+  require 0 <= at < top_level
+  claim round_units[at] == unit_at(at + 1) by { cases at }
+}
+
+proof fn rounding_up(number: Int, unit: Int) {
+  require unit > 0
+  claim is_multiple(number + (-number).floor_mod(unit), unit)
+}
+
+proof fn rounding_down(number: Int, low: Int, unit: Int) {
+  require low <= number, is_multiple(low, unit)
+  claim is_multiple(number - (number - low) % unit, unit)
+}
+
+proof fn next_multiples(number: Int, unit: Int) {
+  require is_multiple(number, unit)
+  claim is_multiple(number + unit, unit), is_multiple(number - unit, unit)
+}
+
+proof fn multiples_are_apart(one: Int, other: Int, unit: Int) {
+  require is_multiple(one, unit), is_multiple(other, unit)
+  claim one == other or one + unit <= other or other + unit <= one
+}
+
+proof fn multiple_of_product(number: Int, factor: Int, unit: Int) {
+  require factor > 0, unit > 0, is_multiple(number, factor * unit)
+  claim is_multiple(number, unit)
+
+  spec times = number.floor_div(factor * unit)
+  prove number == times * factor * unit
+}
+
+proof fn units_divide(number: Int, level: Int, rounder: Int) {
+  require 0 <= level <= rounder, is_multiple(number, unit_at(rounder))
+  decreases rounder
+  claim is_multiple(number, unit_at(level))
+
+  if level < rounder {
+    multiple_of_product(number, if rounder % 2 == 1 { 5 } else { 2 }, unit_at(rounder - 1))
+    units_divide(number, level, rounder - 1)
+  }
+}
+
+// This is why the search can stop at the first grid that doesn't fit.
+proof fn nothing_rounder_fits(level: Int, run: Run) {
+  require level >= 0, every rival: [Int] { not run.is_on_grid(rival, level + 1) }
+  claim run.fits_nothing_rounder(level)
+
+  prove every rounder in level + 1..=top_level {
+    every rival: [Int] { not run.is_on_grid(rival, rounder) }
+  } by {
+    if run.is_on_grid(rival, rounder) {
+      prove every number in rival { is_multiple(number, unit_at(level + 1)) } by {
+        units_divide(number, level + 1, rounder)
+      }
+
+      prove run.is_on_grid(rival, level + 1)
+    }
+  }
+}
+
+// Every multiple from `from` up to `to` is reserved.
+spec fn are_taken(from: Int, to: Int, unit: Int, rules: Rules) -> Bool {
+  every number in from..to {
+    if is_multiple(number, unit) { rules.reserved.has(number) }
+  }
+}
+
+proof fn nothing_between(number: Int, unit: Int) {
+  require is_multiple(number, unit)
+  claim every other in number - unit + 1..number + unit {
+    other == number or not is_multiple(other, unit)
+  } by {
+    if is_multiple(other, unit) { multiples_are_apart(number, other, unit) }
+  }
+}
