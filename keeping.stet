@@ -6,7 +6,7 @@
 
 part proofs/keeping, proofs/refusing
 
-import ./packing { Packing, packed, packing_keeps_order, packing_resumes }
+import ./packing { Packing, first_free, packed, packing_keeps_order, packing_resumes }
 import ./renumber { Cause, Item, NoRoom, Rules }
 import ./renumber {
   fit_between, has_number, has_too_little_room, has_true_cause, holds_exactly, is_allowed, is_valid,
@@ -41,7 +41,10 @@ fn Anchor.leaves_room(self, index: Size, limit: Int, packing: Packing) -> Bool {
 pub fn keep_most(items: [Item], packing: Packing) -> List<Int> fails NoRoom {
   spec rules = packing.rules
 
-  claim if succeeds { is_valid(result, items, rules) }
+  claim if succeeds {
+    is_valid(result, items, rules) and are_packed(result, items, rules)
+  }
+
   claim if succeeds {
     every rival: [Int] {
       if is_valid(rival, items, rules) {
@@ -141,6 +144,7 @@ fn pack_chain(
   proved require has_no_locks(items, end.first_after(), size),
     end.packs(size - 1, rules) <= rules.high
   claim is_valid(result, items, rules) and kept_among(result, items, 0, size) >= end.kept
+  claim are_packed(result, items, rules)
 
   var numbers = List.filled(previous.size, 0), anchor = end
   for index in reverse 0..previous.size {
@@ -152,6 +156,13 @@ fn pack_chain(
         <= if index < size { numbers[index] - rules.spacing } else { rules.high }
     invariant kept_among(numbers, items, index, size) + (if index > 0 { anchor.kept } else { 0 })
       >= end.kept
+    invariant every later in index + 1..size { is_packed_at(later, numbers, items, rules) }
+    invariant index == size
+      or has_number(items[index], numbers[index])
+      or numbers[index] == first_free(
+        rules,
+        if index > 0 { anchor.packs(index - 1, rules) + rules.spacing } else { rules.low },
+      )
 
     spec before = numbers
     numbers[index] = Int(anchor.lowest(index, packing))
@@ -202,4 +213,15 @@ fn crowded(from: Anchor, last: Size, high: Int, packing: Packing) -> NoRoom {
   is_reversed = from.number > high and packing.rules.low <= packing.rules.high
   cause: Cause = if is_reversed { :locks_out_of_order } else { :too_many_items }
   NoRoom { first: from.index, last, low: from.number, high, room, cause }
+}
+
+// Each item that doesn't keep its number has the lowest that it can.
+pub spec fn are_packed(numbers: [Int], items: [Item], rules: Rules) -> Bool {
+  every index in 0..items.size { is_packed_at(index, numbers, items, rules) }
+}
+
+pub spec fn is_packed_at(index: Int, numbers: [Int], items: [Item], rules: Rules) -> Bool {
+  if not (0 <= index < min(numbers.size, items.size)) { return false }
+  start = if index > 0 { numbers[index - 1] + rules.spacing } else { rules.low }
+  has_number(items[index], numbers[index]) or numbers[index] == first_free(rules, start)
 }

@@ -73,7 +73,32 @@ pub spec fn Run.fits_nothing_rounder(self, level: Int) -> Bool {
   }
 }
 
-// The numbers are on the roundest grid that fits.
+// `number` is nearer to `target` than `other` is, or else it's as near and no higher.
+pub spec fn is_as_near(number: Int, other: Int, target: Int) -> Bool {
+  (ours, theirs) = (max(number - target, target - number), max(other - target, target - other))
+  ours < theirs or (ours == theirs and number <= other)
+}
+
+// No numbers on this grid put the item at `index` nearer its even position than `number` is, and
+// still keep its margin from `next`.
+pub spec fn Run.is_nearest(self, index: Int, number: Int, next: Int, level: Int) -> Bool {
+  0 <= index < @count and any even: i128 {
+    @is_even_position(index, even) and every rival: [Int] {
+      if @is_on_grid(rival, level) and rival[index] + @margin_at(level) <= next {
+        is_as_near(number, rival[index], even)
+      }
+    }
+  }
+}
+
+// The numbers are on the roundest grid that fits, and each is as near its even position as the one
+// after it allows. Only one list of numbers is like that.
 pub spec fn Run.is_well_spread(self, numbers: [Int]) -> Bool {
-  any level in 0..=top_level { @is_on_grid(numbers, level) and @fits_nothing_rounder(level) }
+  any level in 0..=top_level {
+    @is_on_grid(numbers, level)
+      and @fits_nothing_rounder(level)
+      and every index, number in numbers {
+        @is_nearest(index, number, numbers.get(index + 1) else @above, level)
+      }
+  }
 }

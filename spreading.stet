@@ -2,8 +2,9 @@
 
 part proofs/spreading
 
-import ./packing { Packing, is_ascending }
-import ./placement { Run, is_multiple, top_level, unit_at }
+import ./keeping { are_packed, is_packed_at }
+import ./packing { Packing, first_free, is_ascending }
+import ./placement { Run, is_as_near, is_multiple, top_level, unit_at }
 import ./renumber { Item, Rules, has_number, is_valid, numbers_rise }
 
 // 5, 10, 50, 100 and so on, as far as an Int goes. Each divides the next.
@@ -20,7 +21,7 @@ type Grid { unit: Int, margin: i128 }
 // Takes valid numbers in which the changed ones are as low as they can be, and spreads those out.
 pub fn spread(items: [Item], edit numbers: [Int], packing: Packing) {
   require numbers.size == items.size
-  proved require is_valid(numbers, items, packing.rules)
+  proved require is_valid(numbers, items, packing.rules), are_packed(numbers, items, packing.rules)
   claim is_valid(numbers, items, packing.rules), still_keep(numbers, old numbers, items)
 
   spacing = i128(packing.rules.spacing)
@@ -28,6 +29,10 @@ pub fn spread(items: [Item], edit numbers: [Int], packing: Packing) {
   for end in 0..=items.size {
     invariant 0 <= first <= end
     invariant is_valid(numbers, items, packing.rules), still_keep(numbers, old numbers, items)
+    invariant every index in max(first - 1, 0)..items.size {
+      numbers[index] == (old numbers)[index]
+    }
+
     invariant every index in first..min(end, items.size) {
       not has_number(items[index], numbers[index])
     }
@@ -37,6 +42,7 @@ pub fn spread(items: [Item], edit numbers: [Int], packing: Packing) {
       below: i128 = if first > 0 { numbers[first - 1] } else { packing.rules.low - spacing }
       above: i128 = if end < items.size { numbers[end] } else { packing.rules.high + spacing }
       proof numbers_rise(numbers, packing.rules)
+      prove every index in first..end { is_packed_at(index, numbers, items, packing.rules) }
       spread_in_gap(edit numbers[first..end], Gap { below, above }, packing)
     }
 
@@ -49,6 +55,7 @@ fn spread_in_gap(edit numbers: [Int], gap: Gap, packing: Packing) {
   spec run = gap.run(numbers.size, rules)
 
   proved require is_in_range(gap, rules), fill_gap(numbers, gap, rules.spacing, rules)
+  proved require is_packed_run(numbers, run)
   claim fill_gap(numbers, gap, rules.spacing, rules), run.is_well_spread(numbers)
 
   spacing = i128(packing.rules.spacing)
@@ -61,8 +68,10 @@ fn spread_in_gap(edit numbers: [Int], gap: Gap, packing: Packing) {
   half_step = (width - 1) / (2 * (numbers.size + 1)) + 1
   var grid = Grid { unit: 1, margin: spacing }
   spec var level = 0
+  proof packed_is_lowest(numbers, run)
   for at, unit in round_units {
     invariant level == at, grid.is_at(level, run), run.is_on_grid(numbers, level)
+    invariant are_lowest(numbers, level, run)
 
     rounder = Grid { unit, margin: max(spacing, half_step) }
     proof units_are_listed(at)
@@ -81,12 +90,18 @@ fn spread_in_gap(edit numbers: [Int], gap: Gap, packing: Packing) {
   // Each item only moves up, so those before it still fit.
   targets = evenly_spaced(numbers.size, gap.below, width, reserved, proof_only(run))
   var next = gap.above
+  spec lowest = numbers
   for index in reverse 0..numbers.size {
     invariant run.is_on_grid(numbers, level)
     invariant next == if index < numbers.size { numbers[index] } else { gap.above }
+    invariant every earlier in 0..index { numbers[earlier] == lowest[earlier] }
+    invariant every later in index..numbers.size {
+      run.is_nearest(later, numbers[later], numbers.get(later + 1) else run.above, level)
+    }
 
     numbers[index] =
       nearest_free(targets[index], numbers[index], Int(next - grid.margin), grid.unit, packing)
+    proof being_nearest(index, numbers[index], next, targets[index], lowest, level, run)
     next = numbers[index]
   }
 }
@@ -193,15 +208,19 @@ fn evenly_spaced(
 fn nearest_free(target: i128, low: Int, high: Int, unit: Int, packing: Packing) -> Int {
   proved require low <= high, is_multiple(low, unit), not packing.rules.reserved.has(low)
   claim low <= result <= high, is_multiple(result, unit), not packing.rules.reserved.has(result)
+  claim beats_others(result, target, low, high, unit, packing.rules)
 
   wanted = target.clamp(low, high)
   var down = wanted - (wanted - low) % unit
   var up = down + unit
   proof rounding_down(wanted, low, unit)
   proof next_multiples(down, unit)
+  proof nothing_between(down, unit)
   while packing.is_reserved(Int(down)) {
     invariant low <= down <= high and is_multiple(down, unit)
+    invariant down <= wanted, are_taken(down + 1, wanted + 1, unit, packing.rules)
 
+    proof nothing_between(down, unit)
     proof next_multiples(down, unit)
     proof multiples_are_apart(down, low, unit)
     down -= unit
@@ -209,7 +228,9 @@ fn nearest_free(target: i128, low: Int, high: Int, unit: Int, packing: Packing) 
 
   while up <= high and packing.is_reserved(Int(up)) {
     invariant up > wanted, is_multiple(up, unit)
+    invariant are_taken(wanted + 1, up, unit, packing.rules)
 
+    proof nothing_between(up, unit)
     proof next_multiples(up, unit)
     up += unit
   }

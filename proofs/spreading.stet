@@ -127,3 +127,82 @@ proof fn nothing_between(number: Int, unit: Int) {
     if is_multiple(other, unit) { multiples_are_apart(number, other, unit) }
   }
 }
+
+spec fn is_packed_run(numbers: [Int], run: Run) -> Bool {
+  every index, number in numbers {
+    number == first_free(
+      run.rules,
+      (if index > 0 { numbers[index - 1] } else { run.below }) + run.rules.spacing,
+    )
+  }
+}
+
+proof fn rival_is_no_lower(numbers: [Int], rival: [Int], index: Int, run: Run) {
+  require numbers.size == run.count, is_packed_run(numbers, run), run.is_on_grid(rival, 0)
+  require 0 <= index < numbers.size
+  claim numbers[index] <= rival[index]
+
+  if index > 0 { rival_is_no_lower(numbers, rival, index - 1, run) }
+}
+
+proof fn packed_is_lowest(numbers: [Int], run: Run) {
+  require numbers.size == run.count, is_packed_run(numbers, run)
+  claim are_lowest(numbers, 0, run)
+
+  prove every rival: [Int] {
+    if run.is_on_grid(rival, 0) {
+      every index in 0..numbers.size { numbers[index] <= rival[index] }
+    }
+  } by {
+    prove every index in 0..numbers.size { numbers[index] <= rival[index] } by {
+      rival_is_no_lower(numbers, rival, index, run)
+    }
+  }
+}
+
+// No unreserved multiple from `low` to `high` is nearer to the target than `number`.
+spec fn beats_others(
+  number: Int,
+  target: Int,
+  low: Int,
+  high: Int,
+  unit: Int,
+  rules: Rules,
+) -> Bool {
+  every other in low..=high {
+    if is_multiple(other, unit) and not rules.reserved.has(other) {
+      is_as_near(number, other, target)
+    }
+  }
+}
+
+proof fn being_nearest(
+  index: Int,
+  number: Int,
+  next: Int,
+  even: i128,
+  lowest: [Int],
+  level: Int,
+  run: Run,
+) {
+  require 0 <= index < run.count, lowest.size == run.count, are_lowest(lowest, level, run)
+  require run.is_even_position(index, even)
+  require beats_others(
+    number,
+    even,
+    lowest[index],
+    next - run.margin_at(level),
+    unit_at(level),
+    run.rules,
+  )
+  claim run.is_nearest(index, number, next, level)
+
+  prove every rival: [Int] {
+    if run.is_on_grid(rival, level) and rival[index] + run.margin_at(level) <= next {
+      is_as_near(number, rival[index], even)
+    }
+  } by {
+    prove lowest[index] <= rival[index]
+    prove is_multiple(rival[index], unit_at(level)) and not run.rules.reserved.has(rival[index])
+  }
+}
