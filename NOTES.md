@@ -19,6 +19,7 @@
 5. I'm refused only if no valid numbering exists, and I'm told a stretch that really has too little
    room, with no lock inside it.
 6. I get only real changes: one for each item whose number is new or different, and no others.
+7. My new numbers are spread evenly through their gaps, on the roundest grid that fits.
 
 ## Other rules
 - An old number that is out of range, repeated or out of order isn't an error. Its item just moves.

@@ -64,6 +64,13 @@ These hold for every call of `plan`, and are its claims in renumber.stet.
 - No valid numbering changes fewer items.
 - Every new item gets a number, no item is changed twice, and no change leaves a number as it was.
 - A request is refused only if no valid numbering exists. The stretch that's named ends at locks or at the ends of the list and range, and never reaches past a lock. Its `room` is exactly how many items it can hold, which is too few. Its `cause` blames a lock exactly when that lock is reserved, out of range or out of order.
+- The new numbers in every gap are the ones that the three steps above give: on the roundest grid that fits, and as near their even positions as it allows. placement.stet has the exact words.
 - `plan` always ends, and never panics, short of running out of memory.
 
-How evenly the new numbers are spread and how round they are is only tested, as are a refusal's `needed()` and message, and which stretch is named when several are short. Speed is only measured. That `spacing` is at least 1 is checked when the `Rules` are made. The tests also compare `plan` with a slow version that tries every number for every item.
+The proofs stop at what `plan` returns, so applying its changes is up to you. They don't say which items stay when several choices change equally few.
+
+These are only tested:
+- A refusal's `needed()` and message, and which stretch is named when several are short of room.
+- With nothing reserved, new numbers are at least half a step from their neighbors even when no round grid fits.
+
+The tests also compare `plan` with two slow versions: one tries every number for every item, and the other spreads items by listing every number in a gap. Speed is only measured. That `spacing` is at least 1 is checked when the `Rules` are made.

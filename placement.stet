@@ -1,7 +1,33 @@
 // Defines where new numbers belong, as README.md's "How new numbers are chosen" does. It's only for
 // claims, and shares nothing with the code that they judge.
 
-import ./renumber { Rules }
+import ./renumber { Item, Rules, has_number }
+
+// Every run of changed items is well spread through its gap.
+pub spec fn are_well_spread(numbers: [Int], items: [Item], rules: Rules) -> Bool {
+  every end in 0..=items.size {
+    every first in 0..end {
+      if is_run(first, end, numbers, items) { is_well_spread_between(first, end, numbers, rules) }
+    }
+  }
+}
+
+// The items from `first` up to `end` all change, and those next to them don't.
+pub spec fn is_run(first: Int, end: Int, numbers: [Int], items: [Item]) -> Bool {
+  numbers.size == items.size
+    and 0 <= first < end <= items.size
+    and (every index in first..end { not has_number(items[index], numbers[index]) })
+    and (first == 0 or has_number(items[first - 1], numbers[first - 1]))
+    and (end == items.size or has_number(items[end], numbers[end]))
+}
+
+// An end of the range counts as a neighbor that is one spacing outside it.
+pub spec fn is_well_spread_between(first: Int, end: Int, numbers: [Int], rules: Rules) -> Bool {
+  if not (0 <= first < end <= numbers.size) { return false }
+  below = if first > 0 { numbers[first - 1] } else { rules.low - rules.spacing }
+  above = if end < numbers.size { numbers[end] } else { rules.high + rules.spacing }
+  Run { count: end - first, below, above, rules }.is_well_spread(numbers[first..end])
+}
 
 // `count` changed items in a row, between two neighbors that have the numbers `below` and `above`.
 pub spec data Run { count: Int, below: Int, above: Int, rules: Rules }

@@ -7,6 +7,7 @@ part proofs/renumber
 
 import ./keeping
 import ./packing { Packing }
+import ./placement { are_well_spread, is_run }
 import ./spreading
 
 // An entry of the list, with the number that it has now. A locked number never changes.
@@ -80,6 +81,9 @@ pub fn plan(items: [Item], rules: Rules) -> List<Change> fails NoRoom {
     }
   }
 
+  // The new numbers are on the roundest grid that fits each gap, and near their even positions.
+  claim if succeeds { are_well_spread(applied(result, items), items, rules) }
+
   // Only an impossible request is refused.
   claim if fails {
     every rival: [Int] { not is_valid(rival, items, rules) }
@@ -112,6 +116,7 @@ pub fn plan(items: [Item], rules: Rules) -> List<Change> fails NoRoom {
   spec packed = numbers
   spreading.spread(items, edit numbers, packing)
   proof keeps_as_many(numbers, packed, items, items.size)
+  proof has_same_runs(numbers, packed, items, rules)
   changes_between(items, numbers)
 }
 

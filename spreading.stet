@@ -4,7 +4,9 @@ part proofs/spreading
 
 import ./keeping { are_packed, is_packed_at }
 import ./packing { Packing, first_free, is_ascending }
-import ./placement { Run, is_as_near, is_multiple, top_level, unit_at }
+import ./placement {
+  Run, is_as_near, is_multiple, is_run, is_well_spread_between, top_level, unit_at,
+}
 import ./renumber { Item, Rules, has_number, is_valid, numbers_rise }
 
 // 5, 10, 50, 100 and so on, as far as an Int goes. Each divides the next.
@@ -23,6 +25,7 @@ pub fn spread(items: [Item], edit numbers: [Int], packing: Packing) {
   require numbers.size == items.size
   proved require is_valid(numbers, items, packing.rules), are_packed(numbers, items, packing.rules)
   claim is_valid(numbers, items, packing.rules), still_keep(numbers, old numbers, items)
+  claim are_spread_before(items.size + 1, numbers, old numbers, items, packing.rules)
 
   spacing = i128(packing.rules.spacing)
   var first = 0
@@ -37,15 +40,21 @@ pub fn spread(items: [Item], edit numbers: [Int], packing: Packing) {
       not has_number(items[index], numbers[index])
     }
 
+    invariant first == 0 or first > items.size or has_number(items[first - 1], numbers[first - 1])
+    invariant are_spread_before(first, numbers, old numbers, items, packing.rules)
+
     if end < items.size and items[end].number() != numbers[end] { continue }
+    spec before = numbers
     if first < end {
       below: i128 = if first > 0 { numbers[first - 1] } else { packing.rules.low - spacing }
       above: i128 = if end < items.size { numbers[end] } else { packing.rules.high + spacing }
       proof numbers_rise(numbers, packing.rules)
       prove every index in first..end { is_packed_at(index, numbers, items, packing.rules) }
       spread_in_gap(edit numbers[first..end], Gap { below, above }, packing)
+      prove is_well_spread_between(first, end, numbers, packing.rules)
     }
 
+    proof one_more_spread(first, end, before, numbers, old numbers, items, packing.rules)
     first = end + 1
   }
 }
@@ -242,6 +251,21 @@ fn nearest_free(target: i128, low: Int, high: Int, unit: Int, packing: Packing) 
 pub spec fn still_keep(after: [Int], before: [Int], items: [Item]) -> Bool {
   after.size == items.size and before.size == items.size and every index, item in items {
     if has_number(item, before[index]) { after[index] == before[index] }
+  }
+}
+
+// Each run of changed items in `packed` that ends before `done` is well spread in `numbers`.
+pub spec fn are_spread_before(
+  done: Int,
+  numbers: [Int],
+  packed: [Int],
+  items: [Item],
+  rules: Rules,
+) -> Bool {
+  every end in 0..done {
+    every first in 0..end {
+      if is_run(first, end, packed, items) { is_well_spread_between(first, end, numbers, rules) }
+    }
   }
 }
 

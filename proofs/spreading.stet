@@ -206,3 +206,38 @@ proof fn being_nearest(
     prove is_multiple(rival[index], unit_at(level)) and not run.rules.reserved.has(rival[index])
   }
 }
+
+proof fn one_more_spread(
+  from: Int,
+  to: Int,
+  before: [Int],
+  after: [Int],
+  packed: [Int],
+  items: [Item],
+  rules: Rules,
+) {
+  require 0 <= from <= to <= items.size,
+    before.size == items.size,
+    after.size == items.size,
+    packed.size == items.size
+  require are_spread_before(from, before, packed, items, rules)
+  require every index in 0..from { after[index] == before[index] }
+  require from == 0 or has_number(items[from - 1], packed[from - 1])
+  require every index in from..to { not has_number(items[index], packed[index]) }
+  require from == to or is_well_spread_between(from, to, after, rules)
+  claim are_spread_before(to + 1, after, packed, items, rules)
+
+  prove every end in 0..to + 1 {
+    every first in 0..end {
+      if is_run(first, end, packed, items) { is_well_spread_between(first, end, after, rules) }
+    }
+  } by {
+    if end < from {
+      prove is_well_spread_between(first, end, before, rules)
+      prove after[first..end] == before[first..end]
+    } else {
+      prove end == to
+      prove first == from
+    }
+  }
+}
