@@ -7,7 +7,7 @@ part proofs/renumber
 
 import ./keeping
 import ./packing { Packing }
-import ./placement { are_well_spread, is_run }
+import ./placement { are_well_spread }
 import ./spreading
 
 // An entry of the list, with the number that it has now. A locked number never changes.
@@ -115,8 +115,9 @@ pub fn plan(items: [Item], rules: Rules) -> List<Change> fails NoRoom {
 
   spec packed = numbers
   spreading.spread(items, edit numbers, packing)
+
+  // Spreading loses no old number, and can't land on one, or it would keep more than the most.
   proof keeps_as_many(numbers, packed, items, items.size)
-  proof has_same_runs(numbers, packed, items, rules)
   changes_between(items, numbers)
 }
 

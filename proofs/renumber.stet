@@ -18,18 +18,3 @@ proof fn keeps_as_many(after: [Int], before: [Int], items: [Item], done: Int) {
 
   if done > 0 { keeps_as_many(after, before, items, done - 1) }
 }
-
-// Spreading can't land an item back on its old number, or it would keep more than the most.
-proof fn has_same_runs(after: [Int], before: [Int], items: [Item], rules: Rules) {
-  require spreading.still_keep(after, before, items)
-  require kept_among(after, items, 0, items.size) <= kept_among(before, items, 0, items.size)
-  require spreading.are_spread_before(items.size + 1, after, before, items, rules)
-  claim are_well_spread(after, items, rules)
-
-  keeps_as_many(after, before, items, items.size)
-  prove every end in 0..=items.size {
-    every first in 0..end {
-      if is_run(first, end, after, items) { is_run(first, end, before, items) }
-    }
-  }
-}

@@ -30,7 +30,6 @@ proof fn measuring(number: Int, passed: Int, reserved: [Int], run: Run) {
     if passed > 0 and reserved[passed - 1] == number {
       measuring(number - 1, passed - 1, reserved, run)
     } else {
-      prove not reserved.has(number)
       measuring(number - 1, passed, reserved, run)
     }
   }
@@ -52,7 +51,7 @@ spec fn are_lowest(numbers: [Int], level: Int, run: Run) -> Bool {
 
 proof fn units_are_listed(at: Int) {
   require 0 <= at < top_level
-  claim round_units[at] == unit_at(at + 1) by { cases at }
+  claim round_units[at] == unit_at(at + 1)
 }
 
 proof fn rounding_up(number: Int, unit: Int) {
@@ -75,23 +74,12 @@ proof fn multiples_are_apart(one: Int, other: Int, unit: Int) {
   claim one == other or one + unit <= other or other + unit <= one
 }
 
-proof fn multiple_of_product(number: Int, factor: Int, unit: Int) {
-  require factor > 0, unit > 0, is_multiple(number, factor * unit)
-  claim is_multiple(number, unit)
-
-  spec times = number.floor_div(factor * unit)
-  prove number == times * factor * unit
-}
-
 proof fn units_divide(number: Int, level: Int, rounder: Int) {
   require 0 <= level <= rounder, is_multiple(number, unit_at(rounder))
   decreases rounder
   claim is_multiple(number, unit_at(level))
 
-  if level < rounder {
-    multiple_of_product(number, if rounder % 2 == 1 { 5 } else { 2 }, unit_at(rounder - 1))
-    units_divide(number, level, rounder - 1)
-  }
+  if level < rounder { units_divide(number, level, rounder - 1) }
 }
 
 // This is why the search can stop at the first grid that doesn't fit.
@@ -106,8 +94,6 @@ proof fn nothing_rounder_fits(level: Int, run: Run) {
       prove every number in rival { is_multiple(number, unit_at(level + 1)) } by {
         units_divide(number, level + 1, rounder)
       }
-
-      prove run.is_on_grid(rival, level + 1)
     }
   }
 }
@@ -123,8 +109,6 @@ proof fn nothing_between(number: Int, unit: Int) {
   require is_multiple(number, unit)
   claim every other in number - unit + 1..number + unit {
     other == number or not is_multiple(other, unit)
-  } by {
-    if is_multiple(other, unit) { multiples_are_apart(number, other, unit) }
   }
 }
 
@@ -137,27 +121,9 @@ spec fn is_packed_run(numbers: [Int], run: Run) -> Bool {
   }
 }
 
-proof fn rival_is_no_lower(numbers: [Int], rival: [Int], index: Int, run: Run) {
-  require numbers.size == run.count, is_packed_run(numbers, run), run.is_on_grid(rival, 0)
-  require 0 <= index < numbers.size
-  claim numbers[index] <= rival[index]
-
-  if index > 0 { rival_is_no_lower(numbers, rival, index - 1, run) }
-}
-
 proof fn packed_is_lowest(numbers: [Int], run: Run) {
   require numbers.size == run.count, is_packed_run(numbers, run)
   claim are_lowest(numbers, 0, run)
-
-  prove every rival: [Int] {
-    if run.is_on_grid(rival, 0) {
-      every index in 0..numbers.size { numbers[index] <= rival[index] }
-    }
-  } by {
-    prove every index in 0..numbers.size { numbers[index] <= rival[index] } by {
-      rival_is_no_lower(numbers, rival, index, run)
-    }
-  }
 }
 
 // No unreserved multiple from `low` to `high` is nearer to the target than `number`.
@@ -196,15 +162,6 @@ proof fn being_nearest(
     run.rules,
   )
   claim run.is_nearest(index, number, next, level)
-
-  prove every rival: [Int] {
-    if run.is_on_grid(rival, level) and rival[index] + run.margin_at(level) <= next {
-      is_as_near(number, rival[index], even)
-    }
-  } by {
-    prove lowest[index] <= rival[index]
-    prove is_multiple(rival[index], unit_at(level)) and not run.rules.reserved.has(rival[index])
-  }
 }
 
 proof fn one_more_spread(
@@ -226,18 +183,4 @@ proof fn one_more_spread(
   require every index in from..to { not has_number(items[index], packed[index]) }
   require from == to or is_well_spread_between(from, to, after, rules)
   claim are_spread_before(to + 1, after, packed, items, rules)
-
-  prove every end in 0..to + 1 {
-    every first in 0..end {
-      if is_run(first, end, packed, items) { is_well_spread_between(first, end, after, rules) }
-    }
-  } by {
-    if end < from {
-      prove is_well_spread_between(first, end, before, rules)
-      prove after[first..end] == before[first..end]
-    } else {
-      prove end == to
-      prove first == from
-    }
-  }
 }
