@@ -49,6 +49,8 @@ pub fn spread(items: [Item], edit numbers: [Int], packing: Packing) {
       below: i128 = if first > 0 { numbers[first - 1] } else { packing.rules.low - spacing }
       above: i128 = if end < items.size { numbers[end] } else { packing.rules.high + spacing }
       proof numbers_rise(numbers, packing.rules)
+
+      // Earlier gaps haven't disturbed this one. The two steps save the prover a long search.
       prove every index in first..end { is_packed_at(index, numbers, items, packing.rules) }
       spread_in_gap(edit numbers[first..end], Gap { below, above }, packing)
       prove is_well_spread_between(first, end, numbers, packing.rules)
@@ -93,8 +95,6 @@ fn spread_in_gap(edit numbers: [Int], gap: Gap, packing: Packing) {
     grid = rounder
     spec level += 1
   }
-
-  prove run.is_on_grid(numbers, level) and run.fits_nothing_rounder(level)
 
   // Each item only moves up, so those before it still fit.
   targets = evenly_spaced(numbers.size, gap.below, width, reserved, proof_only(run))
@@ -158,9 +158,6 @@ fn pack_on_grid(
 
     prove every rival: [Int] {
       if run.is_on_grid(rival, level) { number <= rival[done] }
-    } by {
-      prove previous + grid.margin <= rival[done]
-      prove is_multiple(rival[done], grid.unit) and not rules.reserved.has(rival[done])
     }
 
     if number > highest { return none }
@@ -191,21 +188,17 @@ fn evenly_spaced(
   for step in 1..=count {
     invariant targets.size == step - 1,
       every index, target in targets { run.is_even_position(index, target) }
-    invariant 0 <= skipped <= reserved.size
     invariant skipped == 0
       or reserved[skipped - 1] < below + (width * step + count / 2) / (count + 1) + skipped
 
     plain = below + (width * step + count / 2) / (count + 1)
     while skipped < reserved.size and reserved[skipped] <= plain + skipped {
-      invariant 0 <= skipped <= reserved.size
       invariant skipped == 0 or reserved[skipped - 1] < plain + skipped
 
       skipped += 1
     }
 
     proof measuring(plain + skipped, skipped, reserved, run)
-    prove not reserved.has(plain + skipped)
-    prove run.is_even_position(step - 1, plain + skipped)
     targets.push(plain + skipped)
   }
 
@@ -231,7 +224,6 @@ fn nearest_free(target: i128, low: Int, high: Int, unit: Int, packing: Packing) 
 
     proof nothing_between(down, unit)
     proof next_multiples(down, unit)
-    proof multiples_are_apart(down, low, unit)
     down -= unit
   }
 

@@ -69,11 +69,6 @@ proof fn next_multiples(number: Int, unit: Int) {
   claim is_multiple(number + unit, unit), is_multiple(number - unit, unit)
 }
 
-proof fn multiples_are_apart(one: Int, other: Int, unit: Int) {
-  require is_multiple(one, unit), is_multiple(other, unit)
-  claim one == other or one + unit <= other or other + unit <= one
-}
-
 proof fn units_divide(number: Int, level: Int, rounder: Int) {
   require 0 <= level <= rounder, is_multiple(number, unit_at(rounder))
   decreases rounder
