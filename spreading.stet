@@ -50,7 +50,7 @@ pub fn spread(items: [Item], edit numbers: [Int], packing: Packing) {
       above: i128 = if end < items.size { numbers[end] } else { packing.rules.high + spacing }
       proof numbers_rise(numbers, packing.rules)
 
-      // Earlier gaps haven't disturbed this one. The two steps save the prover a long search.
+      // Earlier gaps haven't disturbed this one, so it's still packed.
       prove every index in first..end { is_packed_at(index, numbers, items, packing.rules) }
       spread_in_gap(edit numbers[first..end], Gap { below, above }, packing)
       prove is_well_spread_between(first, end, numbers, packing.rules)
