@@ -136,9 +136,14 @@ test "an end of the range is a neighbor that is one spacing outside it" {
   expect fresh(3, Rules { low: 11, high: 17, spacing: 2 }) == between(9, 3, 19, spacing: 2)
 }
 
-test "half a step from a neighbor is a plain difference, which includes reserved numbers" {
-  reserved = List.filled_by(499, at => 1 + at)
-  expect fresh(1, Rules { low: 1, high: 999, reserved }) == [500]
+fn reserving(from: Int, to: Int) -> Rules {
+  Rules { low: 1, high: 999, reserved: List.filled_by(to - from + 1, at => from + at) }
+}
+
+test "a round number isn't chosen if only reserved numbers part it from a neighbor" {
+  expect fresh(2, reserving(101, 899)) == [50, 950]
+  expect fresh(1, reserving(1, 499)) == fresh(1, Rules { low: 500, high: 999 })
+  expect fresh(1, reserving(501, 999)) == fresh(1, Rules { low: 1, high: 500 })
 }
 
 test "an appended item is spread through the rest of the range" {
