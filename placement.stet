@@ -1,7 +1,7 @@
 // Defines where new numbers belong, as README.md's "How new numbers are chosen" does. It's only for
 // claims, and shares nothing with the code that they judge.
 
-import ./renumber { Item, Rules, has_number }
+import ./renumber { Item, Rules, has_number, is_allowed }
 
 // Every run of changed items is well spread through its gap.
 pub spec fn are_well_spread(numbers: [Int], items: [Item], rules: Rules) -> Bool {
@@ -21,12 +21,40 @@ pub spec fn is_run(first: Int, end: Int, numbers: [Int], items: [Item]) -> Bool 
     and (end == items.size or has_number(items[end], numbers[end]))
 }
 
-// An end of the range counts as a neighbor that is one spacing outside it.
+// The number of the item at `index`. An end of the range counts as a neighbor that is one spacing
+// outside it.
+pub spec fn neighbor_at(index: Int, numbers: [Int], rules: Rules) -> Int {
+  if index < 0 { return rules.low - rules.spacing }
+  numbers.get(index) else (rules.high + rules.spacing)
+}
+
+pub spec fn run_between(first: Int, end: Int, numbers: [Int], rules: Rules) -> Run {
+  (below, above) = (neighbor_at(first - 1, numbers, rules), neighbor_at(end, numbers, rules))
+  Run { count: end - first, below, above, rules }
+}
+
 pub spec fn is_well_spread_between(first: Int, end: Int, numbers: [Int], rules: Rules) -> Bool {
-  if not (0 <= first < end <= numbers.size) { return false }
-  below = if first > 0 { numbers[first - 1] } else { rules.low - rules.spacing }
-  above = if end < numbers.size { numbers[end] } else { rules.high + rules.spacing }
-  Run { count: end - first, below, above, rules }.is_well_spread(numbers[first..end])
+  0 <= first < end <= numbers.size
+    and run_between(first, end, numbers, rules).is_well_spread(numbers[first..end])
+}
+
+// Wherever a gap has four spacings for each even step, one more item could go on either side of
+// each item that changed.
+pub spec fn leave_room_to_insert(numbers: [Int], items: [Item], rules: Rules) -> Bool {
+  every end in 0..=items.size {
+    every first in 0..end {
+      if is_run(first, end, numbers, items)
+          and run_between(first, end, numbers, rules).has_steps_of(4 * rules.spacing) {
+        every index in first..=end { has_room_before(index, numbers, rules) }
+      }
+    }
+  }
+}
+
+pub spec fn has_room_before(index: Int, numbers: [Int], rules: Rules) -> Bool {
+  lowest = neighbor_at(index - 1, numbers, rules) + rules.spacing
+  highest = neighbor_at(index, numbers, rules) - rules.spacing
+  any number in lowest..=highest { is_allowed(number, rules) }
 }
 
 // `count` changed items in a row, between two neighbors that have the numbers `below` and `above`.
@@ -45,6 +73,9 @@ pub spec fn Run.distance_to(self, number: Int) -> Int {
 }
 
 pub spec fn Run.width(self) -> Int { @distance_to(@above) }
+
+// Whether the gap's even steps are at least this long.
+pub spec fn Run.has_steps_of(self, length: Int) -> Bool { @width() >= length * (@count + 1) }
 
 // Whether `number` is `index + 1` equal steps along the gap, to the nearest whole number. A half
 // goes down.

@@ -7,7 +7,7 @@ part proofs/renumber
 
 import ./keeping
 import ./packing { Packing }
-import ./placement { are_well_spread }
+import ./placement { are_well_spread, leave_room_to_insert }
 import ./spreading
 
 // An entry of the list, with the number that it has now. A locked number never changes.
@@ -103,6 +103,9 @@ pub fn plan(items: [Item], rules: Rules) -> List<Change> fails NoRoom {
       every i in 0..j { applied(result, items)[i] < applied(result, items)[j] }
     }
   }
+
+  // However round a number is, it doesn't use up the room for the next insertion.
+  claim if succeeds { leave_room_to_insert(applied(result, items), items, rules) }
 
   claim never panics
   claim terminates

@@ -183,6 +183,41 @@ test "several items among reserved numbers are spread as the model says" (seed: 
   }
 }
 
+// People reserve whole blocks, such as 200 to 499, which leaves round numbers at their edges.
+fn random_blocks(edit rng: random.Rng, low: Int, width: Int) -> List<Int> {
+  var reserved = List<Int>()
+  for _ in 0..1 + rng.below(3) {
+    from = rng.below(width / 100) * 100 + rng.below(2)
+    for at in from..min(from + 100 * (1 + rng.below(6)), width) { reserved.push(low + at) }
+  }
+
+  reserved
+}
+
+test "in a roomy gap, one more item fits anywhere without changing the others" (seed: u64) {
+  var rng = random.new(seed)
+  for low in [0, -500, 999_999_500] {
+    spacing = if rng.below(2) == 0 { 1 } else { 1 + rng.below(12) }
+    reserved = if rng.below(4) == 0 {
+      random_reserved(edit rng, low, 1000)
+    } else {
+      random_blocks(edit rng, low, 1000)
+    }
+
+    rules = Rules { low, high: low + 999, spacing, reserved }
+    steps = (1000 - Set.of(reserved).size) / (4 * spacing)
+    for count in [1, 2, 3, 1 + rng.below(12)] {
+      if count >= steps { continue }
+      items = fresh(count, rules).map(number => Item.numbered(number))
+      for at in 0..=count {
+        var longer = copy items
+        longer.insert(at, :new)
+        expect renumber.plan(longer, rules).map(change => change.index) == [at]
+      }
+    }
+  }
+}
+
 test "reserved numbers don't count toward a gap's width, however many there are" {
   for count in 0..1000 {
     rules = Rules { low: 1 - count, high: 7, reserved: List.filled_by(count, at => -at) }
