@@ -6,10 +6,6 @@
   number is just never handed out.
 - **May one item be given the number that another has just given up?** Here it may, since forbidding
   that would sometimes change more items, or refuse a request that has a valid numbering.
-- **Should reserved numbers count toward the half step that a round number keeps from its
-  neighbors?** Here they do, though they don't count toward the step itself. So with 1 to 499
-  reserved in a range of 1 to 999, a lone item gets 500, and the next one inserted before it moves
-  it. Leaving them out would give it 700, and would change some of the numbers that callers get today.
 
 ## Rules that must always hold
 1. My numbers rise along the list, at least the spacing apart.
@@ -20,6 +16,7 @@
    room, with no lock inside it.
 6. I get only real changes: one for each item whose number is new or different, and no others.
 7. My new numbers are spread evenly through their gaps, on the roundest grid that fits.
+8. A round number never uses up the room for my next insertion, in a gap that has room to spare.
 
 ## Other rules
 - An old number that is out of range, repeated or out of order isn't an error. Its item just moves.

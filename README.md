@@ -41,7 +41,7 @@ With `spacing: 10`, it prints `no room for items 0 to 5: the numbers from 10 to 
 Each run of changed items fills the gap between two neighbors. An end of the range counts as a neighbor that is one spacing outside it, so with a spacing of 1, the range 1 to 100 is the gap between 0 and 101.
 
 1. **Even positions.** The items' even positions cut the gap into equal steps, rounded to whole numbers, with halves going down. Reserved numbers don't count toward a step, except those that are less than the spacing from a neighbor, where no item could go anyway.
-2. **The roundest grid.** The items go on unreserved multiples of the largest of 5, 10, 50, 100 and so on, up to 5 × 10^18, that can keep them all the spacing, and half a step, from each other and from the neighbors. If none can, they go on plain whole numbers, and keep just the spacing.
+2. **The roundest grid.** The items go on unreserved multiples of the largest of 5, 10, 50, 100 and so on, up to 5 × 10^18, that can keep them all the spacing, and half a step, from each other and from the neighbors. Reserved numbers don't count toward the half step either. If no such grid fits, they go on plain whole numbers, and keep just the spacing.
 3. **The nearest number.** From the last item back, each takes the number on that grid that is nearest its even position and leaves room for the items before it. Of two that are equally near, it takes the lower.
 
 | Between | New items | They get |
@@ -51,6 +51,7 @@ Each run of changed items fills the gap between two neighbors. An end of the ran
 | 90 and 130 | 1 | 100 |
 | 99 and 200 | 1 | 150, since 100 would leave no room after 99 |
 | The ends of the range 1 to 999 | 4 | 200, 400, 600, 800 |
+| The same, with 1 to 499 reserved | 1 | 700, since 500 would leave no free number before it |
 | The ends of the range 1 to 100 | 20 | 5, 10, 14, 19 and so on, since multiples of 5 would end at 100, less than half a step from 101 |
 | The ends of the range 1 to 104 | 20 | 5, 10, 15, 20 and so on |
 

@@ -101,26 +101,33 @@ pub spec fn unit_at(level: Int) -> Int {
 // Its unit is 5 * 10^18, which is the last that an Int holds.
 pub const top_level = 37
 
-// How far items on this level's grid stay from their neighbors.
+// How far items on this level's grid stay from their neighbors, without the numbers that are
+// skipped. That's half an even step on a round grid.
 pub spec fn Run.margin_at(self, level: Int) -> Int {
-  claim result >= @rules.spacing
+  if level <= 0 or @count <= 0 { 0 } else { @width().ceil_div(2 * (@count + 1)) }
+}
 
-  if level <= 0 or @count <= 0 { return @rules.spacing }
-  max(@rules.spacing, @width().ceil_div(2 * (@count + 1)))
+// Two numbers keep both the spacing and the level's margin.
+pub spec fn Run.are_apart(self, lower: Int, higher: Int, level: Int) -> Bool {
+  higher - lower >= @rules.spacing
+    and @distance_to(higher) - @distance_to(lower) >= @margin_at(level)
 }
 
 pub spec fn is_multiple(number: Int, unit: Int) -> Bool { unit > 0 and number.floor_mod(unit) == 0 }
 
 // The numbers are unreserved multiples of the level's unit, and keep its margin.
+pub spec fn Run.keep_to_grid(self, numbers: [Int], level: Int) -> Bool {
+  (every number in numbers {
+    is_multiple(number, unit_at(level))
+      and not @rules.reserved.has(number)
+      and @are_apart(@below, number, level)
+      and @are_apart(number, @above, level)
+  }) and every index in 1..numbers.size { @are_apart(numbers[index - 1], numbers[index], level) }
+}
+
+// All of the run's items are on the level's grid.
 pub spec fn Run.is_on_grid(self, numbers: [Int], level: Int) -> Bool {
-  margin = @margin_at(level)
-  numbers.size == @count
-    and (every number in numbers {
-      is_multiple(number, unit_at(level))
-        and not @rules.reserved.has(number)
-        and @below + margin <= number <= @above - margin
-    })
-    and every index in 1..numbers.size { numbers[index] - numbers[index - 1] >= margin }
+  numbers.size == @count and @keep_to_grid(numbers, level)
 }
 
 // The items can't all go on any grid that is rounder than this level's.
@@ -141,7 +148,7 @@ pub spec fn is_as_near(number: Int, other: Int, target: Int) -> Bool {
 pub spec fn Run.is_nearest(self, index: Int, number: Int, next: Int, level: Int) -> Bool {
   0 <= index < @count and any even: i128 {
     @is_even_position(index, even) and every rival: [Int] {
-      if @is_on_grid(rival, level) and rival[index] + @margin_at(level) <= next {
+      if @is_on_grid(rival, level) and @are_apart(rival[index], next, level) {
         is_as_near(number, rival[index], even)
       }
     }

@@ -2,23 +2,37 @@
 
 part proofs/spreading
 
+import ./gap { Gap }
 import ./keeping { are_packed, is_packed_at }
-import ./packing { Packing, first_free, is_ascending }
+import ./packing { Packing, first_free }
 import ./placement {
   Run, is_as_near, is_multiple, is_run, is_well_spread_between, top_level, unit_at,
 }
-import ./renumber { Item, Rules, has_number, is_valid, numbers_rise }
+import ./renumber { Item, Rules, Spacing, has_number, is_valid, numbers_rise }
 
 // 5, 10, 50, 100 and so on, as far as an Int goes. Each divides the next.
 const round_units: List<Int> =
   List.filled_by(37, at => 10.pow((at + 1) / 2) * if at % 2 == 0 { 5 } else { 1 })
 
-// The space between two numbers that stay. An end of the range counts as a neighbor that is one
-// spacing outside it.
-type Gap { below: i128, above: i128 }
+// Where a gap's items may go: on multiples of `unit`, and both `spacing` and `margin` from their
+// neighbors. The spacing is a plain difference, and the margin is a distance along the gap.
+type Grid { unit: Int, spacing: Spacing, margin: i128 }
 
-// Where a gap's items may go: on multiples of `unit`, and at least `margin` from their neighbors.
-type Grid { unit: Int, margin: i128 }
+// The lowest number that is far enough above `previous`.
+fn Grid.lowest_after(self, previous: i128, gap: Gap, level: ProofOnly<Int>) -> i128 {
+  proved require @is_at(level, gap.run), previous >= gap.below
+  claim is_lowest_after(result, previous, level, gap.run)
+
+  max(previous + @spacing, gap.number_at(gap.distance_to(previous) + @margin))
+}
+
+// The highest number that is far enough below `next`.
+fn Grid.highest_before(self, next: i128, gap: Gap, level: ProofOnly<Int>) -> i128 {
+  proved require @is_at(level, gap.run), gap.run.are_apart(gap.below, next, level)
+  claim is_highest_before(result, next, level, gap.run)
+
+  min(next - @spacing, gap.number_at(gap.distance_to(next) - @margin))
+}
 
 // Takes valid numbers in which the changed ones are as low as they can be, and spreads those out.
 pub fn spread(items: [Item], edit numbers: [Int], packing: Packing) {
@@ -52,7 +66,8 @@ pub fn spread(items: [Item], edit numbers: [Int], packing: Packing) {
 
       // Earlier gaps haven't disturbed this one, so it's still packed.
       prove every index in first..end { is_packed_at(index, numbers, items, packing.rules) }
-      spread_in_gap(edit numbers[first..end], Gap { below, above }, packing)
+      gap = Gap.new(below, above, proof_only(end - first), packing)
+      spread_in_gap(edit numbers[first..end], gap, packing)
       prove is_well_spread_between(first, end, numbers, packing.rules)
     }
 
@@ -63,28 +78,27 @@ pub fn spread(items: [Item], edit numbers: [Int], packing: Packing) {
 
 fn spread_in_gap(edit numbers: [Int], gap: Gap, packing: Packing) {
   spec rules = packing.rules
-  spec run = gap.run(numbers.size, rules)
+  spec run = gap.run
 
-  proved require is_in_range(gap, rules), fill_gap(numbers, gap, rules.spacing, rules)
-  proved require is_packed_run(numbers, run)
-  claim fill_gap(numbers, gap, rules.spacing, rules), run.is_well_spread(numbers)
+  proved require run.count == numbers.size, run.rules == rules, is_in_range(run)
+  proved require fill_gap(numbers, run), is_packed_run(numbers, run)
+  claim fill_gap(numbers, run), run.is_well_spread(numbers)
 
-  spacing = i128(packing.rules.spacing)
-  reserved = packing.reserved_between(gap.below + spacing, gap.above - spacing)
-  width = gap.above - gap.below - reserved.size
-  proof measuring(gap.above, reserved.size, reserved, run)
+  spacing = packing.rules.spacing
+  width = gap.distance_to(gap.above)
+  steps = numbers.size + 1
 
   // A round number is worth giving up half of an even step for, but no more, since a number that
   // hugs its neighbor leaves no room for the next insertion.
-  half_step = (width - 1) / (2 * (numbers.size + 1)) + 1
-  var grid = Grid { unit: 1, margin: spacing }
+  half_step = (width - 1) / (2 * steps) + 1
+  var grid = Grid { unit: 1, spacing, margin: 0 }
   spec var level = 0
   proof packed_is_lowest(numbers, run)
   for at, unit in round_units {
     invariant level == at, grid.is_at(level, run), run.is_on_grid(numbers, level)
     invariant are_lowest(numbers, level, run)
 
-    rounder = Grid { unit, margin: max(spacing, half_step) }
+    rounder = Grid { unit, spacing, margin: half_step }
     proof units_are_listed(at)
     packed = pack_on_grid(numbers.size, gap, rounder, proof_only(at + 1), packing) else {
       proof nothing_rounder_fits(level, run)
@@ -97,7 +111,6 @@ fn spread_in_gap(edit numbers: [Int], gap: Gap, packing: Packing) {
   }
 
   // Each item only moves up, so those before it still fit.
-  targets = evenly_spaced(numbers.size, gap.below, width, reserved, proof_only(run))
   var next = gap.above
   spec lowest = numbers
   for index in reverse 0..numbers.size {
@@ -108,9 +121,10 @@ fn spread_in_gap(edit numbers: [Int], gap: Gap, packing: Packing) {
       run.is_nearest(later, numbers[later], numbers.get(later + 1) else run.above, level)
     }
 
-    numbers[index] =
-      nearest_free(targets[index], numbers[index], Int(next - grid.margin), grid.unit, packing)
-    proof being_nearest(index, numbers[index], next, targets[index], lowest, level, run)
+    even = gap.number_at((width * (index + 1) + numbers.size / 2) / steps)
+    highest = Int(grid.highest_before(next, gap, proof_only(level)))
+    numbers[index] = nearest_free(even, numbers[index], highest, grid.unit, packing)
+    proof being_nearest(index, numbers[index], next, highest, even, lowest, level, run)
     next = numbers[index]
   }
 }
@@ -124,9 +138,10 @@ fn pack_on_grid(
   packing: Packing,
 ) -> List<Int>? {
   spec rules = packing.rules
-  spec run = gap.run(count, rules)
+  spec run = gap.run
 
-  proved require count > 0, is_in_range(gap, rules), grid.is_at(level, run)
+  proved require count > 0, run.count == count, run.rules == rules, is_in_range(run)
+  proved require grid.is_at(level, run), run.are_apart(run.below, run.above, level)
   claim if result is some(numbers) {
     run.is_on_grid(numbers, level) and are_lowest(numbers, level, run)
   }
@@ -136,20 +151,19 @@ fn pack_on_grid(
   }
 
   var numbers = List<Int>(), previous = gap.below
-  highest = gap.above - grid.margin
+  highest = grid.highest_before(gap.above, gap, level)
   for done in 0..count {
     invariant numbers.size == done, previous == if done > 0 { numbers[done - 1] } else { gap.below }
-    invariant previous >= gap.below, done == 0 or fill_gap(numbers, gap, grid.margin, rules)
-    invariant every number in numbers { is_multiple(number, grid.unit) }
+    invariant gap.below <= previous <= gap.above, run.keep_to_grid(numbers, level)
     invariant are_lowest(numbers, level, run)
 
-    var number = previous + grid.margin
-    number += (-number).floor_mod(grid.unit)
-    proof rounding_up(previous + grid.margin, grid.unit)
+    lowest = grid.lowest_after(previous, gap, level)
+    var number = lowest + (-lowest).floor_mod(grid.unit)
+    proof rounding_up(lowest, grid.unit)
     proof nothing_between(number, grid.unit)
     while number <= highest and packing.is_reserved(Int(number)) {
-      invariant number >= previous + grid.margin, is_multiple(number, grid.unit)
-      invariant are_taken(previous + grid.margin, number, grid.unit, rules)
+      invariant number >= lowest, is_multiple(number, grid.unit)
+      invariant are_taken(lowest, number, grid.unit, rules)
 
       proof next_multiples(number, grid.unit)
       proof nothing_between(number, grid.unit)
@@ -166,43 +180,6 @@ fn pack_on_grid(
   }
 
   numbers
-}
-
-// Returns the `count` numbers that cut a gap into equal steps. Reserved numbers don't count toward
-// its width, or the items that fell in a reserved block would pile up at the block's edges.
-fn evenly_spaced(
-  count: Size,
-  below: i128,
-  width: i128,
-  reserved: [Int],
-  run: ProofOnly<Run>,
-) -> List<i128> {
-  proved require run.count == count,
-    run.below == below,
-    run.width() == width,
-    width >= 0,
-    are_skipped(reserved, run)
-  claim result.size == count, every index, target in result { run.is_even_position(index, target) }
-
-  var targets = List<i128>(), skipped = 0
-  for step in 1..=count {
-    invariant targets.size == step - 1,
-      every index, target in targets { run.is_even_position(index, target) }
-    invariant skipped == 0
-      or reserved[skipped - 1] < below + (width * step + count / 2) / (count + 1) + skipped
-
-    plain = below + (width * step + count / 2) / (count + 1)
-    while skipped < reserved.size and reserved[skipped] <= plain + skipped {
-      invariant skipped == 0 or reserved[skipped - 1] < plain + skipped
-
-      skipped += 1
-    }
-
-    proof measuring(plain + skipped, skipped, reserved, run)
-    targets.push(plain + skipped)
-  }
-
-  targets
 }
 
 // Of the unreserved multiples of `unit` from `low` to `high`, returns the nearest to `target`, or
@@ -261,18 +238,20 @@ pub spec fn are_spread_before(
   }
 }
 
-spec fn is_in_range(gap: Gap, rules: Rules) -> Bool {
-  gap.below + rules.spacing >= rules.low
-    and gap.above - rules.spacing <= rules.high
-    and gap.below <= rules.high
-    and gap.above >= rules.low
+spec fn is_in_range(run: Run) -> Bool {
+  Run { below, above, rules, .. } = run
+  below + rules.spacing >= rules.low
+    and above - rules.spacing <= rules.high
+    and below <= rules.high
+    and above >= rules.low
 }
 
-// The numbers are unreserved, and at least `margin` from each other and from the gap's ends.
-spec fn fill_gap(numbers: [Int], gap: Gap, margin: Int, rules: Rules) -> Bool {
+// The numbers are unreserved, and at least the spacing from each other and from the gap's ends.
+spec fn fill_gap(numbers: [Int], run: Run) -> Bool {
+  Run { below, above, rules, .. } = run
   numbers.size > 0
     and (every number in numbers {
-      gap.below + margin <= number <= gap.above - margin and not rules.reserved.has(number)
+      below + rules.spacing <= number <= above - rules.spacing and not rules.reserved.has(number)
     })
-    and every index in 1..numbers.size { numbers[index] - numbers[index - 1] >= margin }
+    and every index in 1..numbers.size { numbers[index] - numbers[index - 1] >= rules.spacing }
 }

@@ -2,41 +2,8 @@
 
 part of spreading
 
-spec fn Gap.run(self, count: Int, rules: Rules) -> Run {
-  Run { count, below: @below, above: @above, rules }
-}
-
-spec fn are_skipped(reserved: [Int], run: Run) -> Bool {
-  is_ascending(reserved)
-    and (every number in reserved { run.skips(number) })
-    and every number in run.rules.reserved {
-      if run.skips(number) { reserved.has(number) }
-    }
-}
-
-// Exactly `passed` of the reserved numbers are at or below `number`.
-spec fn has_passed(number: Int, passed: Int, reserved: [Int]) -> Bool {
-  0 <= passed <= reserved.size
-    and (passed == 0 or reserved[passed - 1] <= number)
-    and (passed == reserved.size or number < reserved[passed])
-}
-
-proof fn measuring(number: Int, passed: Int, reserved: [Int], run: Run) {
-  require are_skipped(reserved, run), number >= run.below, has_passed(number, passed, reserved)
-  decreases number - run.below
-  claim run.distance_to(number) == number - run.below - passed, run.distance_to(number) >= 0
-
-  if number > run.below {
-    if passed > 0 and reserved[passed - 1] == number {
-      measuring(number - 1, passed - 1, reserved, run)
-    } else {
-      measuring(number - 1, passed, reserved, run)
-    }
-  }
-}
-
 spec fn Grid.is_at(self, level: Int, run: Run) -> Bool {
-  @unit == unit_at(level) and @margin == run.margin_at(level)
+  @unit == unit_at(level) and @spacing == run.rules.spacing and @margin == run.margin_at(level)
 }
 
 // No numbers on the same grid put any of the first items lower.
@@ -47,6 +14,19 @@ spec fn are_lowest(numbers: [Int], level: Int, run: Run) -> Bool {
         and every index in 0..numbers.size { numbers[index] <= rival[index] }
     }
   }
+}
+
+// Of the unreserved numbers, those up to `highest` are the ones that are far enough below `next`.
+spec fn is_highest_before(highest: Int, next: Int, level: Int, run: Run) -> Bool {
+  every number: Int {
+    if number >= run.below and not run.rules.reserved.has(number) {
+      (number <= highest) == run.are_apart(number, next, level)
+    }
+  }
+}
+
+spec fn is_lowest_after(lowest: Int, previous: Int, level: Int, run: Run) -> Bool {
+  every number: Int { (number >= lowest) == run.are_apart(previous, number, level) }
 }
 
 proof fn units_are_listed(at: Int) {
@@ -141,6 +121,7 @@ proof fn being_nearest(
   index: Int,
   number: Int,
   next: Int,
+  high: Int,
   even: i128,
   lowest: [Int],
   level: Int,
@@ -148,14 +129,8 @@ proof fn being_nearest(
 ) {
   require 0 <= index < run.count, lowest.size == run.count, are_lowest(lowest, level, run)
   require run.is_even_position(index, even)
-  require beats_others(
-    number,
-    even,
-    lowest[index],
-    next - run.margin_at(level),
-    unit_at(level),
-    run.rules,
-  )
+  require is_highest_before(high, next, level, run)
+  require beats_others(number, even, lowest[index], high, unit_at(level), run.rules)
   claim run.is_nearest(index, number, next, level)
 }
 

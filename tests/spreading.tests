@@ -143,6 +143,7 @@ fn reserving(from: Int, to: Int) -> Rules {
 test "a round number isn't chosen if only reserved numbers part it from a neighbor" {
   expect fresh(2, reserving(101, 899)) == [50, 950]
   expect fresh(1, reserving(1, 499)) == fresh(1, Rules { low: 500, high: 999 })
+  expect fresh(1, reserving(1, 499)) == [700]
   expect fresh(1, reserving(501, 999)) == fresh(1, Rules { low: 1, high: 500 })
 }
 

@@ -10,53 +10,65 @@ pub fn round_units() -> List<Int> {
   units
 }
 
-// Whether `count` of the ascending `places` can be `margin` from each other and from both ends.
-fn fit(count: Int, places: [i128], below: i128, above: i128, margin: Int) -> Bool {
+// A number in a gap, and how many marks along the gap's ruler it is.
+data Place { number: i128, mark: Int }
+
+// The least that neighbors differ by, in their numbers and in their marks.
+data Clearance { spacing: Int, marks: Int }
+
+fn Clearance.parts(self, lower: Place, higher: Place) -> Bool {
+  higher.number - lower.number >= @spacing and higher.mark - lower.mark >= @marks
+}
+
+// Whether `count` of the ascending `places` can be clear of each other and of both ends.
+fn fit(count: Int, places: [Place], below: Place, above: Place, clearance: Clearance) -> Bool {
   var placed = 0, latest = below
   for place in places {
-    if placed < count and place - latest >= margin {
+    if placed < count and clearance.parts(latest, place) {
       placed += 1
       latest = place
     }
   }
 
-  placed == count and above - latest >= margin
+  placed == count and clearance.parts(latest, above)
 }
 
 // The numbers that `count` items get between two neighbors.
 pub fn spread(count: Size, below: i128, above: i128, rules: Rules) -> List<Int> {
   // `free` is where items may go, and `ruler` is what even steps are measured along.
-  var free = List<i128>(), ruler = List<i128>()
+  var free = List<Place>(), ruler = List<Place>()
   for distance in 0..=Int(above - below) {
     number = below + distance
     is_clear = number - below >= rules.spacing and above - number >= rules.spacing
     if is_clear and rules.reserved.has(Int(number)) { continue }
-    ruler.push(number)
-    if is_clear { free.push(number) }
+    place = Place { number, mark: ruler.size }
+    ruler.push(place)
+    if is_clear { free.push(place) }
   }
 
   width = ruler.size - 1
-  round_margin = max(rules.spacing, width.ceil_div(2 * (count + 1)))
-  var places = copy free, margin = Int(rules.spacing)
+  half_step = Clearance { spacing: rules.spacing, marks: width.ceil_div(2 * (count + 1)) }
+  var places = copy free, clearance = Clearance { spacing: rules.spacing, marks: 0 }
   for unit in round_units() {
-    multiples = free.filter(number => number % unit == 0)
-    if fit(count, multiples, below, above, round_margin) {
+    multiples = free.filter(place => place.number % unit == 0)
+    if fit(count, multiples, ruler[0], ruler[width], half_step) {
       places = multiples
-      margin = round_margin
+      clearance = half_step
     }
   }
 
   // Of two that are equally near, `min_by` takes the first, which is the lower.
-  var numbers = List.filled(count, 0), next = above
+  var numbers = List.filled(count, 0), next = ruler[width]
   for index in reverse 0..count {
-    marks = List.filled_by(ruler.size, mark => mark)
-    even = ruler[
-      marks.min_by(mark => (mark * (count + 1) - width * (index + 1)).abs()) else panic("no ruler")
-    ]
-    possible =
-      places.filter(place => next - place >= margin and fit(index, places, below, place, margin))
-    next = possible.min_by(place => max(place - even, even - place)) else panic("no room")
-    numbers[index] = Int(next)
+    even = ruler.min_by(place => (place.mark * (count + 1) - width * (index + 1)).abs())
+      else panic("no ruler")
+    possible = places.filter(place => {
+      clearance.parts(place, next) and fit(index, places, ruler[0], place, clearance)
+    })
+
+    next = possible.min_by(place => max(place.number - even.number, even.number - place.number))
+      else panic("no room")
+    numbers[index] = Int(next.number)
   }
 
   numbers

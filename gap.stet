@@ -1,0 +1,51 @@
+// Measures the space between two numbers that stay.
+//
+// A reserved number is no room for an item, so distances leave those out, as if the free numbers on
+// either side of a reserved block were next to each other.
+
+part proofs/gap
+
+import ./packing { Packing, is_ascending }
+import ./placement { Run }
+
+pub type Gap {
+  // The neighbors' numbers. An end of the range counts as one that is a spacing outside it.
+  pub readonly below: i128,
+  pub readonly above: i128,
+  // The reserved numbers that distances leave out, in ascending order, and the distance to each.
+  skipped: [Int],
+  skipped_at: List<i128>,
+  pub readonly run: ProofOnly<Run>,
+}
+  claim @run.below == @below and @run.above == @above and are_skipped(@skipped, @run)
+  claim @skipped_at.size == @skipped.size
+  claim every at, number in @skipped { @skipped_at[at] == number - @below - (at + 1) }
+
+pub fn Gap.new(below: i128, above: i128, count: ProofOnly<Size>, packing: Packing) -> Gap {
+  claim result.run == Run { count, below, above, rules: packing.rules }
+
+  skipped = packing.reserved_between(below + packing.rules.spacing, above - packing.rules.spacing)
+  skipped_at = List.filled_by(skipped.size, at => skipped[at] - below - (at + 1))
+  spec run = Run { count, below, above, rules: packing.rules }
+  Gap { below, above, skipped, skipped_at, run: proof_only(run) }
+}
+
+// How far a number is from the lower neighbor.
+pub fn Gap.distance_to(self, number: i128) -> i128 {
+  proved require number >= @below
+  claim result == @run.distance_to(number)
+
+  passed = @skipped.partition_point(other => other <= number)
+  proof measuring(number, passed, @skipped, @run)
+  number - @below - passed
+}
+
+// The lowest number that is this far from the lower neighbor.
+pub fn Gap.number_at(self, distance: i128) -> i128 {
+  proved require distance >= 0
+  claim result >= @below, @run.distance_to(result) == distance, not @run.skips(result)
+
+  passed = @skipped_at.partition_point(other => other < distance)
+  proof measuring(@below + distance + passed, passed, @skipped, @run)
+  @below + distance + passed
+}
