@@ -92,22 +92,26 @@ fn spread_in_gap(edit numbers: [Int], gap: Gap, packing: Packing) {
   // hugs its neighbor leaves no room for the next insertion.
   half_step = (width - 1) / (2 * steps) + 1
   var grid = Grid { unit: 1, spacing, margin: 0 }
-  spec var level = 0
   proof packed_is_lowest(numbers, run)
-  for at, unit in round_units {
-    invariant level == at, grid.is_at(level, run), run.is_on_grid(numbers, level)
+
+  // Whatever fits on a grid also fits on the finer ones, so a binary search finds the roundest.
+  var level = 0, too_round = round_units.size + 1
+  while level + 1 < too_round {
+    invariant 0 <= level < too_round <= top_level + 1, run.fits_nothing_rounder(too_round - 1)
+    invariant grid.is_at(level, run), run.is_on_grid(numbers, level)
     invariant are_lowest(numbers, level, run)
 
-    rounder = Grid { unit, spacing, margin: half_step }
-    proof units_are_listed(at)
-    packed = pack_on_grid(numbers.size, gap, rounder, proof_only(at + 1), packing) else {
-      proof nothing_rounder_fits(level, run)
-      break
+    middle = (level + too_round) / 2
+    rounder = Grid { unit: round_units[middle - 1], spacing, margin: half_step }
+    proof units_are_listed(middle - 1)
+    if pack_on_grid(numbers.size, gap, rounder, proof_only(middle), packing) is some(packed) {
+      numbers.copy_from(packed)
+      grid = rounder
+      level = middle
+    } else {
+      proof nothing_rounder_fits(middle - 1, run)
+      too_round = middle
     }
-
-    numbers.copy_from(packed)
-    grid = rounder
-    spec level += 1
   }
 
   // Each item only moves up, so those before it still fit.

@@ -57,7 +57,7 @@ proof fn units_divide(number: Int, level: Int, rounder: Int) {
   if level < rounder { units_divide(number, level, rounder - 1) }
 }
 
-// This is why the search can stop at the first grid that doesn't fit.
+// This is why the search needn't try anything rounder than a grid that doesn't fit.
 proof fn nothing_rounder_fits(level: Int, run: Run) {
   require level >= 0, every rival: [Int] { not run.is_on_grid(rival, level + 1) }
   claim run.fits_nothing_rounder(level)

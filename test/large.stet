@@ -59,6 +59,10 @@ fn main() {
     _ = run("in order, scattered reservations, spacing {spacing}", tens, rules)
   }
 
+  // There are dozens of grids to choose from, and each item has to look up its reserved neighbors.
+  sparse = Rules { ..widest, reserved: List.filled_by(size, _ => rng.below(Int.max_value())) }
+  expect_changes(size, "all new, sparse reservations", List.filled(size, Item.new), sparse)
+
   // Every item has to get past the whole block.
   block = Rules { low: 0, high: 11 * size, spacing: 7, reserved: List.filled_by(size, at => at) }
   _ = run("shuffled, one reserved block", shuffled, block)
