@@ -18,11 +18,14 @@ pub type Gap {
   pub readonly run: ProofOnly<Run>,
 }
   claim @run.below == @below and @run.above == @above and are_skipped(@skipped, @run)
+  claim -(1 << 64) <= @below <= @above <= 1 << 64
   claim @skipped_at.size == @skipped.size
   claim every at, number in @skipped { @skipped_at[at] == number - @below - (at + 1) }
 
 pub fn Gap.new(below: i128, above: i128, count: ProofOnly<Size>, packing: Packing) -> Gap {
+  proved require -(1 << 64) <= below <= above <= 1 << 64
   claim result.run == Run { count, below, above, rules: packing.rules }
+  claim never panics
 
   skipped = packing.reserved_between(below + packing.rules.spacing, above - packing.rules.spacing)
   skipped_at = List.filled_by(skipped.size, at => skipped[at] - below - (at + 1))
@@ -32,8 +35,8 @@ pub fn Gap.new(below: i128, above: i128, count: ProofOnly<Size>, packing: Packin
 
 // How far a number is from the lower neighbor.
 pub fn Gap.distance_to(self, number: i128) -> i128 {
-  proved require number >= @below
-  claim result == @run.distance_to(number)
+  proved require @below <= number <= @above
+  claim result == @run.distance_to(number), 0 <= result <= number - @below
 
   passed = @skipped.partition_point(other => other <= number)
   proof measuring(number, passed, @skipped, @run)
@@ -42,7 +45,7 @@ pub fn Gap.distance_to(self, number: i128) -> i128 {
 
 // The lowest number that is this far from the lower neighbor.
 pub fn Gap.number_at(self, distance: i128) -> i128 {
-  proved require distance >= 0
+  proved require 0 <= distance <= 1 << 66
   claim result >= @below, @run.distance_to(result) == distance, not @run.skips(result)
 
   passed = @skipped_at.partition_point(other => other < distance)

@@ -1,7 +1,9 @@
 // Defines where new numbers belong, as README.md's "How new numbers are chosen" does. It's only for
 // claims, and shares nothing with the code that they judge.
 
-import ./renumber { Item, Rules, has_number, is_allowed }
+part proofs/placement
+
+import ./renumber { Item, Rules, follow_rules, has_number, is_allowed }
 
 // Every run of changed items is well spread through its gap.
 pub spec fn are_well_spread(numbers: [Int], items: [Item], rules: Rules) -> Bool {
@@ -68,6 +70,7 @@ pub spec fn Run.skips(self, number: Int) -> Bool {
 // How far a number is from the lower neighbor, without the numbers that are skipped.
 pub spec fn Run.distance_to(self, number: Int) -> Int {
   decreases number - @below
+  claim 0 <= result <= max(number - @below, 0)
 
   if number <= @below { 0 } else { @distance_to(number - 1) + Int(not @skips(number)) }
 }

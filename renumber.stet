@@ -121,6 +121,7 @@ pub fn plan(items: [Item], rules: Rules) -> List<Change> fails NoRoom {
 
   // Spreading loses no old number, and can't land on one, or it would keep more than the most.
   proof keeps_as_many(numbers, packed, items, items.size)
+  proof placement.spreading_leaves_room(numbers, items, rules)
   changes_between(items, numbers)
 }
 

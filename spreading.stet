@@ -6,7 +6,7 @@ import ./gap { Gap }
 import ./keeping { are_packed, is_packed_at }
 import ./packing { Packing, first_free }
 import ./placement {
-  Run, is_as_near, is_multiple, is_run, is_well_spread_between, top_level, unit_at,
+  Run, distances_rise, is_as_near, is_multiple, is_run, is_well_spread_between, top_level, unit_at,
 }
 import ./renumber { Item, Rules, Spacing, has_number, is_valid, numbers_rise }
 
@@ -20,18 +20,24 @@ type Grid { unit: Int, spacing: Spacing, margin: i128 }
 
 // The lowest number that is far enough above `previous`.
 fn Grid.lowest_after(self, previous: i128, gap: Gap, level: ProofOnly<Int>) -> i128 {
-  proved require @is_at(level, gap.run), previous >= gap.below
+  proved require @is_at(level, gap.run), gap.below <= previous <= gap.above
   claim is_lowest_after(result, previous, level, gap.run)
 
-  max(previous + @spacing, gap.number_at(gap.distance_to(previous) + @margin))
+  clear = gap.number_at(gap.distance_to(previous) + @margin)
+  proof clearing_above(previous, clear, level, gap.run)
+  max(previous + @spacing, clear)
 }
 
 // The highest number that is far enough below `next`.
 fn Grid.highest_before(self, next: i128, gap: Gap, level: ProofOnly<Int>) -> i128 {
-  proved require @is_at(level, gap.run), gap.run.are_apart(gap.below, next, level)
-  claim is_highest_before(result, next, level, gap.run)
+  proved require @is_at(level, gap.run),
+    gap.run.are_apart(gap.below, next, level),
+    next <= gap.above
+  claim is_highest_before(result, next, level, gap.run), result <= next - @spacing
 
-  min(next - @spacing, gap.number_at(gap.distance_to(next) - @margin))
+  clear = gap.number_at(gap.distance_to(next) - @margin)
+  proof clearing_below(next, clear, level, gap.run)
+  min(next - @spacing, clear)
 }
 
 // Takes valid numbers in which the changed ones are as low as they can be, and spreads those out.
@@ -91,6 +97,7 @@ fn spread_in_gap(edit numbers: [Int], gap: Gap, packing: Packing) {
   // A round number is worth giving up half of an even step for, but no more, since a number that
   // hugs its neighbor leaves no room for the next insertion.
   half_step = (width - 1) / (2 * steps) + 1
+  proof halving(half_step, run)
   var grid = Grid { unit: 1, spacing, margin: 0 }
   proof packed_is_lowest(numbers, run)
 
@@ -126,8 +133,11 @@ fn spread_in_gap(edit numbers: [Int], gap: Gap, packing: Packing) {
     }
 
     even = gap.number_at((width * (index + 1) + numbers.size / 2) / steps)
-    highest = Int(grid.highest_before(next, gap, proof_only(level)))
-    numbers[index] = nearest_free(even, numbers[index], highest, grid.unit, packing)
+    highest = grid.highest_before(next, gap, proof_only(level))
+    prove numbers[index] <= highest <= rules.high
+    spec before = numbers
+    numbers[index] = nearest_free(even, numbers[index], Int(highest), grid.unit, packing)
+    proof moving_up(before, numbers, index, next, level, run)
     proof being_nearest(index, numbers[index], next, highest, even, lowest, level, run)
     next = numbers[index]
   }
@@ -176,6 +186,10 @@ fn pack_on_grid(
 
     prove every rival: [Int] {
       if run.is_on_grid(rival, level) { number <= rival[done] }
+    } by {
+      if run.is_on_grid(rival, level) and done > 0 {
+        distances_rise(run, previous, rival[done - 1])
+      }
     }
 
     if number > highest { return none }
