@@ -36,7 +36,6 @@ fn Grid.highest_before(self, next: i128, gap: Gap, level: ProofOnly<Int>) -> i12
   claim is_highest_before(result, next, level, gap.run), result <= next - @spacing
 
   clear = gap.number_at(gap.distance_to(next) - @margin)
-  proof clearing_below(next, clear, level, gap.run)
   min(next - @spacing, clear)
 }
 
@@ -50,8 +49,6 @@ pub fn spread(items: [Item], edit numbers: [Int], packing: Packing) {
   spacing = i128(packing.rules.spacing)
   var first = 0
   for end in 0..=items.size {
-    invariant 0 <= first <= end
-    invariant is_valid(numbers, items, packing.rules), still_keep(numbers, old numbers, items)
     invariant every index in max(first - 1, 0)..items.size {
       numbers[index] == (old numbers)[index]
     }
@@ -60,7 +57,7 @@ pub fn spread(items: [Item], edit numbers: [Int], packing: Packing) {
       not has_number(items[index], numbers[index])
     }
 
-    invariant first == 0 or first > items.size or has_number(items[first - 1], numbers[first - 1])
+    // Each gap is finished once its upper neighbor is reached, and later ones don't disturb it.
     invariant are_spread_before(first, numbers, old numbers, items, packing.rules)
 
     if end < items.size and items[end].number() != numbers[end] { continue }
@@ -74,7 +71,6 @@ pub fn spread(items: [Item], edit numbers: [Int], packing: Packing) {
       prove every index in first..end { is_packed_at(index, numbers, items, packing.rules) }
       gap = Gap.new(below, above, proof_only(end - first), packing)
       spread_in_gap(edit numbers[first..end], gap, packing)
-      prove is_well_spread_between(first, end, numbers, packing.rules)
     }
 
     proof one_more_spread(first, end, before, numbers, old numbers, items, packing.rules)
@@ -97,7 +93,6 @@ fn spread_in_gap(edit numbers: [Int], gap: Gap, packing: Packing) {
   // A round number is worth giving up half of an even step for, but no more, since a number that
   // hugs its neighbor leaves no room for the next insertion.
   half_step = (width - 1) / (2 * steps) + 1
-  proof halving(half_step, run)
   var grid = Grid { unit: 1, spacing, margin: 0 }
   proof packed_is_lowest(numbers, run)
 
@@ -105,6 +100,8 @@ fn spread_in_gap(edit numbers: [Int], gap: Gap, packing: Packing) {
   var level = 0, too_round = round_units.size + 1
   while level + 1 < too_round {
     invariant 0 <= level < too_round <= top_level + 1, run.fits_nothing_rounder(too_round - 1)
+
+    // The items are as low as they can be on the roundest grid that is known to fit.
     invariant grid.is_at(level, run), run.is_on_grid(numbers, level)
     invariant are_lowest(numbers, level, run)
 
@@ -169,17 +166,17 @@ fn pack_on_grid(
   for done in 0..count {
     invariant numbers.size == done, previous == if done > 0 { numbers[done - 1] } else { gap.below }
     invariant gap.below <= previous <= gap.above, run.keep_to_grid(numbers, level)
+
+    // This is why nothing fits if these don't.
     invariant are_lowest(numbers, level, run)
 
     lowest = grid.lowest_after(previous, gap, level)
     var number = lowest + (-lowest).floor_mod(grid.unit)
     proof rounding_up(lowest, grid.unit)
-    proof nothing_between(number, grid.unit)
     while number <= highest and packing.is_reserved(Int(number)) {
       invariant number >= lowest, is_multiple(number, grid.unit)
       invariant are_taken(lowest, number, grid.unit, rules)
 
-      proof next_multiples(number, grid.unit)
       proof nothing_between(number, grid.unit)
       number += grid.unit
     }

@@ -80,7 +80,6 @@ proof fn one_even_position(run: Run, index: Int, number: Int) {
   claim number == run.even_position(index)
 
   spec even = run.even_position(index)
-  steps_are_long(run, index)
   prove run.distance_to(number) == run.distance_after(index + 1)
   distances_rise(run, min(number, even), max(number, even))
 }
@@ -146,9 +145,7 @@ proof fn room_between(run: Run, lower: Int, higher: Int) {
   claim any number in lower + spacing..=higher - spacing { is_allowed(number, run.rules) }
 
   spec number = run.number_at(run.distance_to(lower) + spacing, higher)
-  distances_rise(run, min(lower, number), max(lower, number))
   distances_rise(run, number, higher)
-  prove lower + spacing <= number <= higher - spacing and is_allowed(number, run.rules)
 }
 
 proof fn run_leaves_room(first: Int, end: Int, numbers: [Int], rules: Rules) {
@@ -158,7 +155,6 @@ proof fn run_leaves_room(first: Int, end: Int, numbers: [Int], rules: Rules) {
   require is_well_spread_between(first, end, numbers, rules), run.has_steps_of(4 * rules.spacing)
 
   claim every index in first..=end { has_room_before(index, numbers, rules) } by {
-    prove run.is_roomy()
     neighbors_are_far(run, numbers[first..end], index - first)
     room_between(run, neighbor_at(index - 1, numbers, rules), neighbor_at(index, numbers, rules))
   }

@@ -33,32 +33,6 @@ proof fn clearing_above(previous: Int, clear: Int, level: Int, run: Run) {
   require previous >= run.below, clear >= run.below, not run.skips(clear)
   require run.distance_to(clear) == run.distance_to(previous) + run.margin_at(level)
   claim is_lowest_after(max(previous + run.rules.spacing, clear), previous, level, run)
-
-  prove every number: Int {
-    if number > previous {
-      (number >= clear) == (run.distance_to(number) >= run.distance_to(clear))
-    }
-  } by {
-    distances_rise(run, min(number, clear), max(number, clear))
-  }
-}
-
-proof fn clearing_below(next: Int, clear: Int, level: Int, run: Run) {
-  require clear >= run.below, run.distance_to(clear) == run.distance_to(next) - run.margin_at(level)
-  claim is_highest_before(min(next - run.rules.spacing, clear), next, level, run)
-
-  prove every number: Int {
-    if not run.skips(number) {
-      (number <= clear) == (run.distance_to(number) <= run.distance_to(clear))
-    }
-  } by {
-    distances_rise(run, min(number, clear), max(number, clear))
-  }
-}
-
-proof fn halving(half_step: Int, run: Run) {
-  require run.count > 0, run.width() > 0, half_step == (run.width() - 1) / (2 * (run.count + 1)) + 1
-  claim every level in 1..=top_level { half_step == run.margin_at(level) }
 }
 
 // An item can move up the grid, as long as it stays far enough below the next.
@@ -71,7 +45,6 @@ proof fn moving_up(before: [Int], after: [Int], index: Int, next: Int, level: In
   claim run.is_on_grid(after, level)
 
   distances_rise(run, before[index], after[index])
-  distances_rise(run, next, run.above)
 }
 
 proof fn units_are_listed(at: Int) {
