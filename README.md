@@ -66,6 +66,7 @@ These hold for every call of `plan`, and are its claims in renumber.stet.
 - Every new item gets a number, no item is changed twice, and no change leaves a number as it was.
 - A request is refused only if no valid numbering exists. The stretch that's named ends at locks or at the ends of the list and range, and never reaches past a lock. Its `room` is exactly how many items it can hold, which is too few. Its `cause` blames a lock exactly when one at the stretch's ends is reserved, out of range or out of order.
 - The new numbers in every gap are the ones that the three steps above give: on the roundest grid that fits, and as near their even positions as it allows. placement.stet has the exact words.
+- Wherever a gap's even step is at least four spacings, there's still a valid number for one more item on either side of each item that changed. In a tighter gap, a round number may take that room.
 - `plan` always ends, and never panics, short of running out of memory.
 
 The proofs stop at what `plan` returns, so applying its changes is up to you. They don't say which items stay when several choices change equally few.
