@@ -56,7 +56,7 @@ Each run of changed items fills the gap between two neighbors. An end of the ran
 | The ends of the range 1 to 104 | 20 | 5, 10, 15, 20 and so on |
 
 ## Speed
-A million items took 0.02 to 0.3 seconds with nothing reserved. The slowest case measured, a million shuffled items among a million scattered reserved numbers, took 6 seconds. The width of the range matters little. test/large.stet has these cases.
+A million items took 0.02 to 0.3 seconds with nothing reserved. The slowest case measured, a million shuffled items among a million scattered reserved numbers, took 6 to 8 seconds. The width of the range matters little. test/large.stet has these cases.
 
 ## What's proved
 These hold for every call of `plan`, and are its claims in renumber.stet.
@@ -75,4 +75,4 @@ These are only tested:
 - A refusal's `needed()` and message, and which stretch is named when several are short of room.
 - With nothing reserved, new numbers are at least half a step from their neighbors even when no round grid fits.
 
-The tests also compare `plan` with two slow versions: one tries every number for every item, and the other spreads items by listing every number in a gap. Speed is only measured. That `spacing` is at least 1 is checked when the `Rules` are made.
+The tests also compare `plan` with two slow versions: one tries every number for every item, and the other spreads items by listing every number in a gap. Speed isn't proved, but test/large.stet fails if a list of a million takes 100 seconds. That `spacing` is at least 1 is checked when the `Rules` are made.

@@ -2,13 +2,24 @@
 
 import random
 import renumber { Item, Rules }
+import tasks
 
 const size = 1_000_000
+
+// That's over ten times what the slowest case takes, and far too little for quadratic work.
+const cpu_limit = 100s
 
 // Returns how many items changed, once it has checked that their numbers are valid.
 fn run(name: Str, items: [Item], rules: Rules) -> Int {
   started = Clock.monotonic()
-  changes = renumber.plan(items, rules)
+  limits = tasks.Limits { cpu: :total(cpu_limit) }
+  changes = tasks.isolated(
+    limits: limits,
+    () => renumber.plan(items, rules),
+  ) catch tasks.StopReport(report) {
+    panic("{name} was stopped: {report}")
+  }
+
   Console.print("{name}: {changes.size} changes in {Clock.monotonic() - started}")
 
   var numbers = items.map(item => item.number())
