@@ -1,18 +1,10 @@
 # Notes
 
 ## Open questions about the spec
-- **May an item keep a number that is now reserved?** The spec doesn't say. Here it may not: such an
-  item is moved, and if it's locked, the request is refused. The other reading is that a reserved
-  number is just never handed out.
-- **May one item be given the number that another has just given up?** Here it may, since forbidding
-  that would sometimes change more items, or refuse a request that has a valid numbering.
-- **Should an item at an end of the list stay near its neighbor?** Here it's spread through all the
-  rest of the range, like any other gap, so an item appended after 30 in a range up to 999 gets 500,
-  and not 40. That halves the room each time: appending one at a time to an empty list in 1 to 999
-  starts to move old numbers at the 13th item. The alternative is a fixed step at the ends.
-- **Where several numberings change equally few items, should the roomiest win?** Here none is
-  promised, though the same request always gets the same answer. So 10, 20, 12, 30 becomes 10, 11,
-  12, 30, where 10, 20, 25, 30 would also change one item.
+- **Must a pattern that lists every field of `Rules` still compile?** Programs that give no step are
+  meant to compile as they are, and those that build a `Rules` or read its fields do. But Stet asks
+  a pattern with no `..` to name each field, so `Rules { low, high, spacing, reserved } = rules` now
+  needs `step` or `..`. Only passing the step outside the rules would avoid that.
 
 ## Rules that must always hold
 1. My numbers rise along the list, at least the spacing apart.
@@ -24,9 +16,19 @@
 6. I get only real changes: one for each item whose number is new or different, and no others.
 7. My new numbers are spread evenly through their gaps, on the roundest grid that fits.
 8. In a gap with four spacings for each even step, my new numbers leave room for one more item on
-   either side of each.
+   either side of each. At an end of the list, that's the gap as it's been shortened.
+9. Changed items at an end of my list stay near the item that keeps its number. Their gap is
+   shortened until its even step, without the reserved numbers, is my step, unless the range ends
+   sooner. If no item keeps its number, they're spread through the whole range.
+10. My step never affects which items change, whether I'm refused, or what a refusal says.
+11. The same request always gets the same answer.
 
 ## Other rules
+- The step is any whole number. Without one it's ten times the spacing, and one below the spacing
+  counts as the spacing. No spacing or step is too large.
+- An item on a reserved number moves, and a lock on one is refused.
+- An item may get a number that another gives up.
+- Among numberings that change equally few items, none is promised.
 - An old number that is out of range, repeated or out of order isn't an error. Its item just moves.
 - A lock on a number that no item may have is refused as a stretch of that one item, with no room.
   If the number is both reserved and out of range, the cause is that it's reserved.
