@@ -52,3 +52,10 @@ pub fn Gap.number_at(self, distance: i128) -> i128 {
   proof measuring(@below + distance + passed, passed, @skipped, @run)
   @below + distance + passed
 }
+
+// Moves the upper neighbor to the lowest number that makes the gap this wide.
+pub fn Gap.shortened_above(self, width: i128, packing: Packing) -> Gap {
+  // The last spacing before a neighbor counts in full, even if it's reserved.
+  spacing = packing.rules.spacing
+  Gap.new(@below, @number_at(width - spacing) + spacing, proof_only(@run.count), packing)
+}

@@ -34,6 +34,9 @@ pub data Rules {
   spacing: Spacing = 1,
   // Numbers that no item may end up with, in any order. They need no spacing around them.
   reserved: List<Int> = [],
+  // About how far apart changed items go at an end of the list. None means ten times the spacing,
+  // and a step below the spacing counts as the spacing.
+  step: Int? = none,
 }
 
 // Gives the item at `index` the number `to`. `from` is none for a new item.

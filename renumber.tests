@@ -135,5 +135,5 @@ test "reserved numbers may be unsorted, repeated or out of range" {
 
 test "an item may be given the number that another gives up" {
   changes = plan([:locked(10), :new, :locked(30), :numbered(20)], Rules { low: 1, high: 99 })
-  expect changes == [Change { index: 1, from: none, to: 20 }, Change { index: 3, from: 20, to: 50 }]
+  expect changes == [Change { index: 1, from: none, to: 20 }, Change { index: 3, from: 20, to: 40 }]
 }

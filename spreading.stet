@@ -70,12 +70,29 @@ pub fn spread(items: [Item], edit numbers: [Int], packing: Packing) {
       // Earlier gaps haven't disturbed this one, so it's still packed.
       prove every index in first..end { is_packed_at(index, numbers, items, packing.rules) }
       gap = Gap.new(below, above, proof_only(end - first), packing)
-      spread_in_gap(edit numbers[first..end], gap, packing)
+      if first > 0 and end == items.size {
+        spread_at_end(edit numbers[first..end], gap, packing)
+      } else {
+        spread_in_gap(edit numbers[first..end], gap, packing)
+      }
     }
 
     proof one_more_spread(first, end, before, numbers, old numbers, items, packing.rules)
     first = end + 1
   }
+}
+
+// The even step of a gap at an end of the list, where the range allows it.
+fn step_of(rules: Rules) -> i128 {
+  if rules.step is some(step) { max(step, rules.spacing) } else { 10 * i128(rules.spacing) }
+}
+
+// Spreads the items through just the part of the gap that is next to their neighbor in the list.
+fn spread_at_end(edit numbers: [Int], whole: Gap, packing: Packing) {
+  width = step_of(packing.rules) * (numbers.size + 1)
+  if whole.distance_to(whole.above) < width { return spread_in_gap(edit numbers, whole, packing) }
+
+  spread_in_gap(edit numbers, whole.shortened_above(width, packing), packing)
 }
 
 fn spread_in_gap(edit numbers: [Int], gap: Gap, packing: Packing) {

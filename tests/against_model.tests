@@ -30,7 +30,11 @@ fn expect_plain_spreading(items: [Item], rules: Rules, changes: [Change]) {
     if changes.any(change => change.index == end) { continue }
     if first < end {
       below: i128 = if first > 0 { numbers[first - 1] } else { rules.low - rules.spacing }
-      above: i128 = if end < items.size { numbers[end] } else { rules.high + rules.spacing }
+      var above: i128 = if end < items.size { numbers[end] } else { rules.high + rules.spacing }
+      if first > 0 and end == items.size {
+        above = spreading_model.neighbor_above(end - first, below, rules)
+      }
+
       expect numbers[first..end] == spreading_model.spread(end - first, below, above, rules)
     }
 
@@ -108,5 +112,6 @@ test "random requests agree with the model, even at the ends of Int" (seed: u64)
   for low in [1, -30, Int.min_value(), Int.max_value() - 59] {
     (items, rules) = random_request(edit rng, low)
     expect_agreement(items, rules)
+    expect_agreement(items, Rules { ..rules, step: rng.below(12) - 2 })
   }
 }

@@ -147,11 +147,6 @@ test "a round number isn't chosen if only reserved numbers part it from a neighb
   expect fresh(1, reserving(501, 999)) == fresh(1, Rules { low: 1, high: 500 })
 }
 
-test "an appended item is spread through the rest of the range" {
-  changes = renumber.plan([:numbered(30), :new], Rules { low: 1, high: 999 })
-  expect changes.map(change => change.to) == [500]
-}
-
 // Scattered numbers, a block, and a run of round numbers, any of which may be empty.
 fn random_reserved(edit rng: random.Rng, low: Int, width: Int) -> List<Int> {
   var reserved =

@@ -33,6 +33,32 @@ fn fit(count: Int, places: [Place], below: Place, above: Place, clearance: Clear
   placed == count and clearance.parts(latest, above)
 }
 
+// How wide a gap is, without the reserved numbers that an item could otherwise have had.
+fn width_between(below: i128, above: i128, rules: Rules) -> i128 {
+  above - below - Set.of(rules.reserved).count(number => {
+    number - below >= rules.spacing and above - number >= rules.spacing
+  })
+}
+
+// How wide the gap for `count` items at an end of the list is meant to be.
+fn wanted_width(count: Size, rules: Rules) -> i128 {
+  var step = 10 * i128(rules.spacing)
+  if rules.step is some(given) { step = given }
+  if step < rules.spacing { step = rules.spacing }
+  step * (count + 1)
+}
+
+// The upper neighbor of `count` items that end the list, after one that keeps the number `below`.
+pub fn neighbor_above(count: Size, below: i128, rules: Rules) -> i128 {
+  var above = below
+  while above < i128(rules.high) + rules.spacing
+      and width_between(below, above, rules) != wanted_width(count, rules) {
+    above += 1
+  }
+
+  above
+}
+
 // The numbers that `count` items get between two neighbors.
 pub fn spread(count: Size, below: i128, above: i128, rules: Rules) -> List<Int> {
   // `free` is where items may go, and `ruler` is what even steps are measured along.

@@ -1,0 +1,78 @@
+// Changed items at an end of the list stay near their neighbor.
+
+import renumber { Item, Rules }
+import ./model
+
+const cues = Rules { low: 1, high: 999 }
+
+fn numbered(numbers: [Int]) -> List<Item> { numbers.map(number => :numbered(number)) }
+
+fn renumbered(items: [Item], rules: Rules) -> List<Int> {
+  model.apply(items, renumber.plan(items, rules))
+}
+
+// All the numbers, once `count` new items have been added at the end.
+fn appended(numbers: [Int], count: Size, rules: Rules) -> List<Int> {
+  renumbered(numbered(numbers) + List.filled(count, Item.new), rules)
+}
+
+test "new items at the end follow in steps of ten" {
+  expect appended([10, 20, 30], 1, cues) == [10, 20, 30, 40]
+  expect appended([10, 20, 30], 3, cues) == [10, 20, 30, 40, 50, 60]
+}
+
+test "adding 90 items one at a time changes no old label" {
+  var numbers: List<Int> = [10, 20, 30]
+  for _ in 0..90 {
+    longer = appended(numbers, 1, cues)
+    expect longer[..numbers.size] == numbers
+    numbers = longer
+  }
+
+  expect numbers.last() == 930
+}
+
+test "an item that is moved to the end follows its neighbor too" {
+  expect renumbered(numbered([20, 30, 40, 10]), cues) == [20, 30, 40, 50]
+}
+
+test "an item at the end still favors a round number" {
+  expect appended([10, 20, 37], 1, cues) == [10, 20, 37, 50]
+}
+
+test "a gap never reaches past the end of the range" {
+  expect appended([980, 990], 1, cues) == [980, 990, 995]
+}
+
+test "reserved numbers don't count toward the step at the end" {
+  block = List.filled_by(69, at => 31 + at)
+  expect appended([10, 20, 30], 1, Rules { ..cues, reserved: block }) == [10, 20, 30, 110]
+  expect appended([10, 20, 30], 1, Rules { ..cues, reserved: [40] }) == [10, 20, 30, 45]
+}
+
+test "the rules can give the step" {
+  rules = Rules { low: 1, high: 2_147_483_647, step: 1000 }
+  expect appended([1000, 2000], 2, rules) == [1000, 2000, 3000, 4000]
+}
+
+test "the step is ten spacings if none is given, and never less than one" {
+  rules = Rules { ..cues, spacing: 10 }
+  expect appended([10, 20, 30], 1, rules) == [10, 20, 30, 100]
+  step = each(3, 0, -1, Int.min_value())
+  expect appended([10, 20, 30], 1, Rules { ..rules, step }) == [10, 20, 30, 40]
+}
+
+test "no spacing or step is too large at the end" {
+  expect appended([10, 20, 30], 1, Rules { ..cues, step: Int.max_value() }) == [10, 20, 30, 500]
+
+  (low, high) = (Int.min_value(), Int.max_value())
+  expect appended([low], 1, Rules { low, high, step: high }) == [low, 0]
+  expect appended([low], 2, Rules { low, high, spacing: high }) == [low, -1, high]
+}
+
+test "the step doesn't apply between two kept numbers, or where none is kept" {
+  rules = Rules { ..cues, step: 10 }
+  expect appended([], 4, rules) == [200, 400, 600, 800]
+  expect renumbered(numbered([0, 1000, 2000, -5]), rules) == [200, 400, 600, 800]
+  expect renumbered([:numbered(100), :new, :numbered(900)], rules) == [100, 500, 900]
+}
