@@ -59,3 +59,11 @@ pub fn Gap.shortened_above(self, width: i128, packing: Packing) -> Gap {
   spacing = packing.rules.spacing
   Gap.new(@below, @number_at(width - spacing) + spacing, proof_only(@run.count), packing)
 }
+
+// Moves the lower neighbor to the highest number that makes the gap this wide.
+pub fn Gap.shortened_below(self, width: i128, packing: Packing) -> Gap {
+  // This is the lowest number that an item can then have.
+  spacing = packing.rules.spacing
+  lowest = @number_at(@distance_to(@above) - width + spacing)
+  Gap.new(lowest - spacing, @above, proof_only(@run.count), packing)
+}

@@ -71,7 +71,9 @@ pub fn spread(items: [Item], edit numbers: [Int], packing: Packing) {
       prove every index in first..end { is_packed_at(index, numbers, items, packing.rules) }
       gap = Gap.new(below, above, proof_only(end - first), packing)
       if first > 0 and end == items.size {
-        spread_at_end(edit numbers[first..end], gap, packing)
+        spread_at_end(edit numbers[first..end], gap, :last, packing)
+      } else if first == 0 and end < items.size {
+        spread_at_end(edit numbers[first..end], gap, :first, packing)
       } else {
         spread_in_gap(edit numbers[first..end], gap, packing)
       }
@@ -82,17 +84,27 @@ pub fn spread(items: [Item], edit numbers: [Int], packing: Packing) {
   }
 }
 
+type ListEnd = first | last
+
 // The even step of a gap at an end of the list, where the range allows it.
 fn step_of(rules: Rules) -> i128 {
   if rules.step is some(step) { max(step, rules.spacing) } else { 10 * i128(rules.spacing) }
 }
 
 // Spreads the items through just the part of the gap that is next to their neighbor in the list.
-fn spread_at_end(edit numbers: [Int], whole: Gap, packing: Packing) {
+fn spread_at_end(edit numbers: [Int], whole: Gap, end: ListEnd, packing: Packing) {
   width = step_of(packing.rules) * (numbers.size + 1)
   if whole.distance_to(whole.above) < width { return spread_in_gap(edit numbers, whole, packing) }
 
-  spread_in_gap(edit numbers, whole.shortened_above(width, packing), packing)
+  gap = match end {
+    :first => whole.shortened_below(width, packing)
+    :last => whole.shortened_above(width, packing)
+  }
+
+  // Spreading starts from items that are packed against their lower neighbor, which may have moved.
+  start = Int(gap.below + packing.rules.spacing)
+  for index in 0..numbers.size { numbers[index] = Int(packing.lowest(start, index)) }
+  spread_in_gap(edit numbers, gap, packing)
 }
 
 fn spread_in_gap(edit numbers: [Int], gap: Gap, packing: Packing) {

@@ -29,10 +29,12 @@ fn expect_plain_spreading(items: [Item], rules: Rules, changes: [Change]) {
   for end in 0..=items.size {
     if changes.any(change => change.index == end) { continue }
     if first < end {
-      below: i128 = if first > 0 { numbers[first - 1] } else { rules.low - rules.spacing }
+      var below: i128 = if first > 0 { numbers[first - 1] } else { rules.low - rules.spacing }
       var above: i128 = if end < items.size { numbers[end] } else { rules.high + rules.spacing }
       if first > 0 and end == items.size {
         above = spreading_model.neighbor_above(end - first, below, rules)
+      } else if first == 0 and end < items.size {
+        below = spreading_model.neighbor_below(end - first, above, rules)
       }
 
       expect numbers[first..end] == spreading_model.spread(end - first, below, above, rules)

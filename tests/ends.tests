@@ -16,6 +16,10 @@ fn appended(numbers: [Int], count: Size, rules: Rules) -> List<Int> {
   renumbered(numbered(numbers) + List.filled(count, Item.new), rules)
 }
 
+fn prepended(count: Size, numbers: [Int], rules: Rules) -> List<Int> {
+  renumbered(List.filled(count, Item.new) + numbered(numbers), rules)
+}
+
 test "new items at the end follow in steps of ten" {
   expect appended([10, 20, 30], 1, cues) == [10, 20, 30, 40]
   expect appended([10, 20, 30], 3, cues) == [10, 20, 30, 40, 50, 60]
@@ -40,7 +44,17 @@ test "an item at the end still favors a round number" {
   expect appended([10, 20, 37], 1, cues) == [10, 20, 37, 50]
 }
 
-test "a gap never reaches past the end of the range" {
+test "new or moved items at the start lead up to their neighbor" {
+  expect prepended(2, [500, 510], cues) == [480, 490, 500, 510]
+  expect renumbered(numbered([530, 500, 510, 520]), cues) == [490, 500, 510, 520]
+}
+
+test "one kept number can be the neighbor of both ends" {
+  expect renumbered([:new, :new, :locked(500), :new], cues) == [480, 490, 500, 510]
+}
+
+test "a gap never reaches past an end of the range" {
+  expect prepended(1, [10, 20], cues) == [5, 10, 20]
   expect appended([980, 990], 1, cues) == [980, 990, 995]
 }
 
@@ -50,9 +64,16 @@ test "reserved numbers don't count toward the step at the end" {
   expect appended([10, 20, 30], 1, Rules { ..cues, reserved: [40] }) == [10, 20, 30, 45]
 }
 
+test "reserved numbers don't count toward the step at the start" {
+  block = List.filled_by(69, at => 501 + at)
+  expect prepended(1, [570], Rules { ..cues, reserved: block }) == [490, 570]
+  expect prepended(1, [570], Rules { ..cues, reserved: [560] }) == [555, 570]
+}
+
 test "the rules can give the step" {
   rules = Rules { low: 1, high: 2_147_483_647, step: 1000 }
   expect appended([1000, 2000], 2, rules) == [1000, 2000, 3000, 4000]
+  expect prepended(2, [9000], rules) == [7000, 8000, 9000]
 }
 
 test "the step is ten spacings if none is given, and never less than one" {
@@ -62,12 +83,14 @@ test "the step is ten spacings if none is given, and never less than one" {
   expect appended([10, 20, 30], 1, Rules { ..rules, step }) == [10, 20, 30, 40]
 }
 
-test "no spacing or step is too large at the end" {
+test "no spacing or step is too large" {
   expect appended([10, 20, 30], 1, Rules { ..cues, step: Int.max_value() }) == [10, 20, 30, 500]
 
   (low, high) = (Int.min_value(), Int.max_value())
   expect appended([low], 1, Rules { low, high, step: high }) == [low, 0]
   expect appended([low], 2, Rules { low, high, spacing: high }) == [low, -1, high]
+  expect prepended(1, [high], Rules { low, high, step: high }) == [0, high]
+  expect prepended(2, [high], Rules { low, high, spacing: high }) == [low, 0, high]
 }
 
 test "the step doesn't apply between two kept numbers, or where none is kept" {

@@ -48,7 +48,7 @@ fn wanted_width(count: Size, rules: Rules) -> i128 {
   step * (count + 1)
 }
 
-// The upper neighbor of `count` items that end the list, after one that keeps the number `below`.
+// The upper neighbor of `count` items that end the list, after one that keeps `below`.
 pub fn neighbor_above(count: Size, below: i128, rules: Rules) -> i128 {
   var above = below
   while above < i128(rules.high) + rules.spacing
@@ -57,6 +57,17 @@ pub fn neighbor_above(count: Size, below: i128, rules: Rules) -> i128 {
   }
 
   above
+}
+
+// The lower neighbor of `count` items that start the list, before one that keeps `above`.
+pub fn neighbor_below(count: Size, above: i128, rules: Rules) -> i128 {
+  var below = above
+  while below > i128(rules.low) - rules.spacing
+      and width_between(below, above, rules) != wanted_width(count, rules) {
+    below -= 1
+  }
+
+  below
 }
 
 // The numbers that `count` items get between two neighbors.
