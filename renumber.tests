@@ -16,6 +16,12 @@ test "moving one item changes only that item" {
   expect changed_indexes(numbered([20, 30, 40, 10]), rules) == [3]
 }
 
+test "passing a moved item as new makes it the one to change" {
+  rules = Rules { low: 1, high: 99 }
+  expect changed_indexes([:numbered(10), :new, :numbered(20), :numbered(40)], rules) == [1]
+  expect changed_indexes([:numbered(10), :numbered(30), :new, :numbered(40)], rules) == [2]
+}
+
 test "a number that is in order still moves if it leaves too little room" {
   items: List<Item> = [:numbered(1), :numbered(2), :new, :numbered(3), :numbered(10)]
   expect changed_indexes(items, Rules { low: 1, high: 10 }) == [2, 3]

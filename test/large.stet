@@ -74,6 +74,15 @@ fn main() {
   sparse = Rules { ..widest, reserved: List.filled_by(size, _ => rng.below(Int.max_value())) }
   expect_changes(size, "all new, sparse reservations", List.filled(size, Item.new), sparse)
 
+  // The gaps at both ends are shortened, and their items are packed again among reserved numbers.
+  half = List.filled(size / 2, Item.new)
+  ends = half + [Item.locked(-1)] + half
+  for step in [3, 1000, Int.max_value()] {
+    evens = scattered.map(number => 2 * number - 10 * size)
+    rules = Rules { ..widest, spacing: 3, reserved: evens, step }
+    expect_changes(size, "new at both ends, step {step}", ends, rules)
+  }
+
   // Every item has to get past the whole block.
   block = Rules { low: 0, high: 11 * size, spacing: 7, reserved: List.filled_by(size, at => at) }
   _ = run("shuffled, one reserved block", shuffled, block)

@@ -80,7 +80,8 @@ test "every list of up to four items in a small range agrees with the model" {
   var choices: List<Item> = [:new]
   for number in 0..=6 { choices.append([:numbered(number), :locked(number)]) }
 
-  rules = Rules { low: 1, high: 5, spacing: each(1, 2), reserved: each([], [3], [4, 1]) }
+  step: Int? = each(none, 1)
+  rules = Rules { low: 1, high: 5, spacing: each(1, 2), reserved: each([], [3], [4, 1]), step }
   for size in 0..=4 {
     for code in 0..choices.size.pow(size) {
       items = List.filled_by(size, at => choices[code / choices.size.pow(at) % choices.size])
@@ -115,5 +116,22 @@ test "random requests agree with the model, even at the ends of Int" (seed: u64)
     (items, rules) = random_request(edit rng, low)
     expect_agreement(items, rules)
     expect_agreement(items, Rules { ..rules, step: rng.below(12) - 2 })
+  }
+}
+
+type Outcome = changed(List<Size>) | refused(NoRoom)
+
+fn outcome(items: [Item], rules: Rules) -> Outcome {
+  changes = renumber.plan(items, rules) catch stretch { return :refused(stretch) }
+  :changed(changes.map(change => change.index))
+}
+
+test "the step never affects which items change, or a refusal" (seed: u64, any_step: Int) {
+  var rng = random.new(seed)
+  for low in [1, -30, Int.min_value(), Int.max_value() - 59] {
+    (items, rules) = random_request(edit rng, low)
+    for step in [any_step, Int.min_value(), 0, 1 + rng.below(12), Int.max_value()] {
+      expect outcome(items, Rules { ..rules, step }) == outcome(items, rules)
+    }
   }
 }

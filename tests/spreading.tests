@@ -179,6 +179,32 @@ test "several items among reserved numbers are spread as the model says" (seed: 
   }
 }
 
+test "items at both ends, among reserved numbers, are spread as the model says" (seed: u64) {
+  var rng = random.new(seed)
+  for low in [1, -170, 999_999_900, Int.min_value(), Int.max_value() - 399] {
+    spacing = if rng.below(2) == 0 { 1 } else { 1 + rng.below(12) }
+    step: Int? = if rng.below(3) == 0 { none } else { rng.below(60) - 5 }
+    kept = low + rng.below(400)
+    reserved = random_reserved(edit rng, low, 400).filter(number => number != kept)
+    rules = Rules { low, high: low + 399, spacing, reserved, step }
+
+    before = rng.below(1 + min(surely_fitting(low, i128(kept) - spacing, rules), 6))
+    after = rng.below(1 + min(surely_fitting(i128(kept) + spacing, rules.high, rules), 6))
+    items = List.filled(before, Item.new) + [Item.locked(kept)] + List.filled(after, Item.new)
+    below = spreading_model.neighbor_below(before, kept, rules)
+    above = spreading_model.neighbor_above(after, kept, rules)
+    expect renumber.plan(items, rules).map(change => change.to)
+      == spreading_model.spread(before, below, kept, rules)
+        + spreading_model.spread(after, kept, above, rules)
+  }
+}
+
+// Each item uses up at most a spacing's worth of the free numbers, so this many always fit.
+fn surely_fitting(from: i128, to: i128, rules: Rules) -> Int {
+  free = to - from + 1 - Set.of(rules.reserved).count(number => from <= number <= to)
+  Int(max(free, 0)).ceil_div(rules.spacing)
+}
+
 // People reserve whole blocks, such as 200 to 499, which leaves round numbers at their edges.
 fn random_blocks(edit rng: random.Rng, low: Int, width: Int) -> List<Int> {
   var reserved = List<Int>()
@@ -211,6 +237,25 @@ test "in a roomy gap, one more item fits anywhere without changing the others" (
         expect renumber.plan(longer, rules).map(change => change.index) == [at]
       }
     }
+  }
+}
+
+test "a step of four spacings leaves room for one more item anywhere at the ends" (seed: u64) {
+  var rng = random.new(seed)
+  spacing = if rng.below(2) == 0 { 1 } else { 1 + rng.below(12) }
+  kept = rng.below(1000)
+  reserved = (random_reserved(edit rng, 0, 1000) + random_blocks(edit rng, 0, 1000)).filter(
+    number => number != kept
+  )
+  rules = Rules { low: -9999, high: 9999, spacing, reserved, step: 4 * spacing + rng.below(3) }
+
+  var items = List.filled(2 + rng.below(12), Item.new)
+  items.insert(rng.below(items.size + 1), :locked(kept))
+  for change in renumber.plan(items, rules) { items[change.index] = :numbered(change.to) }
+  for at in 0..=items.size {
+    var longer = copy items
+    longer.insert(at, :new)
+    expect renumber.plan(longer, rules).map(change => change.index) == [at]
   }
 }
 
