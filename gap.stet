@@ -6,7 +6,7 @@
 part proofs/gap
 
 import ./packing { Packing, is_ascending }
-import ./placement { Run }
+import ./placement { Run, shortening_above, shortening_below }
 
 pub type Gap {
   // The neighbors' numbers. An end of the range counts as one that is a spacing outside it.
@@ -55,15 +55,27 @@ pub fn Gap.number_at(self, distance: i128) -> i128 {
 
 // Moves the upper neighbor to the lowest number that makes the gap this wide.
 pub fn Gap.shortened_above(self, width: i128, packing: Packing) -> Gap {
+  proved require @can_shorten_to(width), @run.rules == packing.rules
+  claim result.run == @run.ending_list(), result.run.width() == width
+
   // The last spacing before a neighbor counts in full, even if it's reserved.
   spacing = packing.rules.spacing
-  Gap.new(@below, @number_at(width - spacing) + spacing, proof_only(@run.count), packing)
+  highest = @number_at(width - spacing)
+  proof shortening_above(@run, highest)
+  Gap.new(@below, highest + spacing, proof_only(@run.count), packing)
 }
 
 // Moves the lower neighbor to the highest number that makes the gap this wide.
 pub fn Gap.shortened_below(self, width: i128, packing: Packing) -> Gap {
-  // This is the lowest number that an item can then have.
+  proved require @can_shorten_to(width), @run.rules == packing.rules
+  claim result.run == @run.starting_list(), result.run.width() == width
+
   spacing = packing.rules.spacing
   lowest = @number_at(@distance_to(@above) - width + spacing)
+  proof shortening_below(@run, lowest)
   Gap.new(lowest - spacing, @above, proof_only(@run.count), packing)
+}
+
+pub spec fn Gap.can_shorten_to(self, width: Int) -> Bool {
+  0 < @run.count <= 1 << 48 and width == @run.wanted_width() and width <= @run.width()
 }

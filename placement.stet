@@ -1,7 +1,7 @@
 // Defines where new numbers belong, as README.md's "How new numbers are chosen" does. It's only for
 // claims, and shares nothing with the code that they judge.
 
-part proofs/placement
+part proofs/placement, proofs/shortening
 
 import ./renumber { Item, Rules, follow_rules, has_number, is_allowed }
 
@@ -30,9 +30,17 @@ pub spec fn neighbor_at(index: Int, numbers: [Int], rules: Rules) -> Int {
   numbers.get(index) else (rules.high + rules.spacing)
 }
 
+// A run's gap is shortened if it's at one end of the list, but not if it's the whole list.
 pub spec fn run_between(first: Int, end: Int, numbers: [Int], rules: Rules) -> Run {
   (below, above) = (neighbor_at(first - 1, numbers, rules), neighbor_at(end, numbers, rules))
-  Run { count: end - first, below, above, rules }
+  whole = Run { count: end - first, below, above, rules }
+  if first > 0 and end == numbers.size {
+    whole.ending_list()
+  } else if first == 0 and end < numbers.size {
+    whole.starting_list()
+  } else {
+    whole
+  }
 }
 
 pub spec fn is_well_spread_between(first: Int, end: Int, numbers: [Int], rules: Rules) -> Bool {
@@ -41,22 +49,16 @@ pub spec fn is_well_spread_between(first: Int, end: Int, numbers: [Int], rules: 
 }
 
 // Wherever a gap has four spacings for each even step, one more item could go on either side of
-// each item that changed.
+// each item that changed, without leaving the gap.
 pub spec fn leave_room_to_insert(numbers: [Int], items: [Item], rules: Rules) -> Bool {
   every end in 0..=items.size {
     every first in 0..end {
       if is_run(first, end, numbers, items)
           and run_between(first, end, numbers, rules).has_steps_of(4 * rules.spacing) {
-        every index in first..=end { has_room_before(index, numbers, rules) }
+        run_between(first, end, numbers, rules).has_room_around(numbers[first..end])
       }
     }
   }
-}
-
-pub spec fn has_room_before(index: Int, numbers: [Int], rules: Rules) -> Bool {
-  lowest = neighbor_at(index - 1, numbers, rules) + rules.spacing
-  highest = neighbor_at(index, numbers, rules) - rules.spacing
-  any number in lowest..=highest { is_allowed(number, rules) }
 }
 
 // `count` changed items in a row, between two neighbors that have the numbers `below` and `above`.
@@ -79,6 +81,53 @@ pub spec fn Run.width(self) -> Int { @distance_to(@above) }
 
 // Whether the gap's even steps are at least this long.
 pub spec fn Run.has_steps_of(self, length: Int) -> Bool { @width() >= length * (@count + 1) }
+
+pub spec fn step_in(rules: Rules) -> Int {
+  max(rules.step else (10 * rules.spacing), rules.spacing)
+}
+
+// The width at which the gap's even step is exactly the rules' step.
+pub spec fn Run.wanted_width(self) -> Int { step_in(@rules) * (@count + 1) }
+
+// The lowest upper neighbor, from `from` up, that gives that width, unless its own is nearer.
+pub spec fn Run.lowest_above(self, from: Int) -> Int {
+  decreases @above - from
+  claim min(from, @above) <= result <= @above
+
+  if from >= @above { return @above }
+  part = Run { ..self, above: from }
+  if part.width() == @wanted_width() { from } else { @lowest_above(from + 1) }
+}
+
+// The highest lower neighbor, from `from` down, that gives that width, unless its own is nearer.
+pub spec fn Run.highest_below(self, from: Int) -> Int {
+  decreases from - @below
+  claim @below <= result <= max(from, @below)
+
+  if from <= @below { return @below }
+  part = Run { ..self, below: from }
+  if part.width() == @wanted_width() { from } else { @highest_below(from - 1) }
+}
+
+pub spec fn Run.ending_list(self) -> Run { Run { ..self, above: @lowest_above(@below) } }
+
+pub spec fn Run.starting_list(self) -> Run { Run { ..self, below: @highest_below(@above) } }
+
+// The number of the item at `index` in the run, or of the neighbor that is there.
+pub spec fn Run.neighbor_at(self, index: Int, numbers: [Int]) -> Int {
+  if index < 0 { @below } else { numbers.get(index) else @above }
+}
+
+// A valid number is left before each of the run's items, and after the last.
+pub spec fn Run.has_room_around(self, numbers: [Int]) -> Bool {
+  every index in 0..=@count { @has_room_before(index, numbers) }
+}
+
+pub spec fn Run.has_room_before(self, index: Int, numbers: [Int]) -> Bool {
+  lowest = @neighbor_at(index - 1, numbers) + @rules.spacing
+  highest = @neighbor_at(index, numbers) - @rules.spacing
+  any number in lowest..=highest { is_allowed(number, @rules) }
+}
 
 // Whether `number` is `index + 1` equal steps along the gap, to the nearest whole number. A half
 // goes down.

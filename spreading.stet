@@ -4,9 +4,10 @@ part proofs/spreading
 
 import ./gap { Gap }
 import ./keeping { are_packed, is_packed_at }
-import ./packing { Packing, first_free }
+import ./packing { Packing, first_free, packed }
 import ./placement {
-  Run, distances_rise, is_as_near, is_multiple, is_run, is_well_spread_between, top_level, unit_at,
+  Run, distances_rise, is_as_near, is_multiple, is_run, is_well_spread_between, narrow_gap_stays,
+  step_in, top_level, unit_at,
 }
 import ./renumber { Item, Rules, Spacing, has_number, is_valid, numbers_rise }
 
@@ -88,13 +89,26 @@ type ListEnd = first | last
 
 // The even step of a gap at an end of the list, where the range allows it.
 fn step_of(rules: Rules) -> i128 {
+  claim result == step_in(rules)
+
   if rules.step is some(step) { max(step, rules.spacing) } else { 10 * i128(rules.spacing) }
 }
 
 // Spreads the items through just the part of the gap that is next to their neighbor in the list.
 fn spread_at_end(edit numbers: [Int], whole: Gap, end: ListEnd, packing: Packing) {
+  spec run = if end is :first { whole.run.starting_list() } else { whole.run.ending_list() }
+
+  proved require whole.run.count == numbers.size, whole.run.rules == packing.rules
+  proved require is_in_range(whole.run),
+    fill_gap(numbers, whole.run),
+    is_packed_run(numbers, whole.run)
+  claim fill_gap(numbers, whole.run), run.is_well_spread(numbers)
+
   width = step_of(packing.rules) * (numbers.size + 1)
-  if whole.distance_to(whole.above) < width { return spread_in_gap(edit numbers, whole, packing) }
+  if whole.distance_to(whole.above) < width {
+    proof narrow_gap_stays(whole.run)
+    return spread_in_gap(edit numbers, whole, packing)
+  }
 
   gap = match end {
     :first => whole.shortened_below(width, packing)
@@ -102,8 +116,19 @@ fn spread_at_end(edit numbers: [Int], whole: Gap, end: ListEnd, packing: Packing
   }
 
   // Spreading starts from items that are packed against their lower neighbor, which may have moved.
+  prove run.has_steps_of(packing.rules.spacing)
+  proof packing_fits(run, 0)
   start = Int(gap.below + packing.rules.spacing)
-  for index in 0..numbers.size { numbers[index] = Int(packing.lowest(start, index)) }
+  for index in 0..numbers.size {
+    invariant every earlier in 0..index {
+      numbers[earlier] == packed(packing.rules, start, earlier)
+        and numbers[earlier] <= run.above - packing.rules.spacing
+    }
+
+    proof packing_fits(run, index)
+    numbers[index] = Int(packing.lowest(start, index))
+  }
+
   spread_in_gap(edit numbers, gap, packing)
 }
 

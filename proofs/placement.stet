@@ -16,7 +16,7 @@ pub proof fn distances_rise(run: Run, lower: Int, higher: Int) {
 }
 
 // The lowest number that is this far along the gap, found by walking down from `from`.
-spec fn Run.number_at(self, distance: Int, from: Int) -> Int {
+pub spec fn Run.number_at(self, distance: Int, from: Int) -> Int {
   decreases from - @below
   claim if from >= @below and 0 <= distance <= @distance_to(from) {
     @below <= result <= from and @distance_to(result) == distance and not @skips(result)
@@ -36,11 +36,6 @@ spec fn Run.distance_after(self, steps: Int) -> Int {
 
 spec fn Run.even_position(self, index: Int) -> Int {
   @number_at(@distance_after(index + 1), @above)
-}
-
-// The number of the item at `index` in the run, or of the neighbor that is there.
-spec fn Run.neighbor_at(self, index: Int, numbers: [Int]) -> Int {
-  if index < 0 { @below } else { numbers.get(index) else @above }
 }
 
 spec fn Run.is_roomy(self) -> Bool {
@@ -154,9 +149,13 @@ proof fn run_leaves_room(first: Int, end: Int, numbers: [Int], rules: Rules) {
   require follow_rules(numbers, rules), numbers.size <= 1 << 48
   require is_well_spread_between(first, end, numbers, rules), run.has_steps_of(4 * rules.spacing)
 
-  claim every index in first..=end { has_room_before(index, numbers, rules) } by {
-    neighbors_are_far(run, numbers[first..end], index - first)
-    room_between(run, neighbor_at(index - 1, numbers, rules), neighbor_at(index, numbers, rules))
+  claim run.has_room_around(numbers[first..end])
+
+  spec own = numbers[first..end]
+  prove run.is_roomy()
+  prove every index in 0..=run.count { run.has_room_before(index, own) } by {
+    neighbors_are_far(run, own, index)
+    room_between(run, run.neighbor_at(index - 1, own), run.neighbor_at(index, own))
   }
 }
 
@@ -170,7 +169,7 @@ pub proof fn spreading_leaves_room(numbers: [Int], items: [Item], rules: Rules) 
     every first in 0..end {
       if is_run(first, end, numbers, items)
           and run_between(first, end, numbers, rules).has_steps_of(4 * rules.spacing) {
-        every index in first..=end { has_room_before(index, numbers, rules) }
+        run_between(first, end, numbers, rules).has_room_around(numbers[first..end])
       }
     }
   } by {

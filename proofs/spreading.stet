@@ -119,6 +119,28 @@ proof fn packed_is_lowest(numbers: [Int], run: Run) {
   claim are_lowest(numbers, 0, run)
 }
 
+// A step is at least the spacing, so the items always fit in a gap that has been shortened.
+proof fn packing_fits(run: Run, index: Int) {
+  spec spacing = run.rules.spacing
+  spec number = packed(run.rules, run.below + spacing, index)
+
+  require 0 <= index < run.count, run.has_steps_of(spacing)
+
+  claim number <= run.above - spacing, run.distance_to(number) <= spacing * (index + 1)
+
+  if index > 0 { packing_fits(run, index - 1) }
+  distances_rise(run, run.above - spacing, run.above)
+  prove spacing * (index + 1) <= run.distance_to(run.above - spacing)
+  spec free = run.number_at(spacing * (index + 1), run.above - spacing)
+  if index > 0 {
+    spec previous = packed(run.rules, run.below + spacing, index - 1)
+    distances_rise(run, min(previous, free), max(previous, free))
+  }
+
+  prove number <= free
+  distances_rise(run, number, free)
+}
+
 // No unreserved multiple from `low` to `high` is nearer to the target than `number`.
 spec fn beats_others(
   number: Int,

@@ -1,0 +1,175 @@
+// Why distances along a whole gap say where a shortened one ends.
+
+part of placement
+
+// The inner gap is a part of the outer one, and has room for an item if nothing is reserved.
+spec fn is_part_of(inner: Run, outer: Run) -> Bool {
+  inner.rules == outer.rules
+    and outer.below <= inner.below
+    and inner.above <= outer.above
+    and inner.above - inner.below >= 2 * inner.rules.spacing
+}
+
+// The inner gap skips the same numbers as the outer one, except within a spacing of its own ends.
+proof fn measuring_part(inner: Run, outer: Run, number: Int) {
+  spec spacing = outer.rules.spacing
+  spec from = inner.below + spacing - 1
+  spec to = max(from, min(number, inner.above - spacing))
+
+  require is_part_of(inner, outer), number >= inner.below
+  decreases number - inner.below
+
+  claim inner.distance_to(number)
+    == number - inner.below - (to - from) + outer.distance_to(to) - outer.distance_to(from)
+
+  if number > inner.below { measuring_part(inner, outer, number - 1) }
+}
+
+// Nothing is skipped within a spacing of a neighbor.
+proof fn measuring_edge(run: Run, number: Int) {
+  require run.below <= number < run.below + run.rules.spacing
+  decreases number - run.below
+  claim run.distance_to(number) == number - run.below
+
+  if number > run.below { measuring_edge(run, number - 1) }
+}
+
+proof fn width_up_to(run: Run, above: Int) {
+  spec spacing = run.rules.spacing
+  spec part = Run { ..run, above }
+
+  require run.below <= above <= run.above
+
+  claim if above - run.below < 2 * spacing {
+    part.width() < 2 * spacing
+  } else {
+    part.width() == run.distance_to(above - spacing) + spacing
+  }
+
+  if is_part_of(part, run) {
+    measuring_part(part, run, above)
+    measuring_edge(run, run.below + spacing - 1)
+  }
+}
+
+proof fn width_down_to(run: Run, below: Int) {
+  spec spacing = run.rules.spacing
+  spec part = Run { ..run, below }
+
+  require run.below <= below <= run.above
+
+  claim if run.above - below < 2 * spacing {
+    part.width() < 2 * spacing
+  } else {
+    part.width() == run.width() - run.distance_to(below + spacing - 1) + spacing - 1
+  }
+
+  if is_part_of(part, run) {
+    measuring_part(part, run, run.above)
+    width_up_to(run, run.above)
+    measuring_edge(run, run.below + spacing - 1)
+  }
+}
+
+proof fn searching_up(run: Run, from: Int, above: Int) {
+  require from <= above <= run.above
+  require every lower in from..above { Run { ..run, above: lower }.width() != run.wanted_width() }
+  require above == run.above or Run { ..run, above }.width() == run.wanted_width()
+  decreases above - from
+  claim run.lowest_above(from) == above
+
+  if from < above { searching_up(run, from + 1, above) }
+}
+
+proof fn searching_down(run: Run, from: Int, below: Int) {
+  require run.below <= below <= from
+  require every higher in below + 1..=from {
+    Run { ..run, below: higher }.width() != run.wanted_width()
+  }
+
+  require below == run.below or Run { ..run, below }.width() == run.wanted_width()
+  decreases from - below
+  claim run.highest_below(from) == below
+
+  if from > below { searching_down(run, from - 1, below) }
+}
+
+// No part of a gap is wider than the whole.
+pub proof fn narrow_gap_stays(run: Run) {
+  spec spacing = run.rules.spacing
+
+  require run.count > 0, run.below <= run.above, run.width() < run.wanted_width()
+
+  claim run.ending_list() == run, run.starting_list() == run
+
+  prove run.wanted_width() >= 2 * spacing
+  width_up_to(run, run.above)
+  prove every above in run.below..run.above {
+    Run { ..run, above }.width() < run.wanted_width()
+  } by {
+    width_up_to(run, above)
+    distances_rise(run, above - spacing, run.above - spacing)
+  }
+
+  prove every below in run.below + 1..=run.above {
+    Run { ..run, below }.width() < run.wanted_width()
+  } by {
+    width_down_to(run, below)
+    measuring_edge(run, run.below + spacing - 1)
+    distances_rise(run, run.below + spacing - 1, below + spacing - 1)
+  }
+
+  searching_up(run, run.below, run.above)
+  searching_down(run, run.above, run.below)
+}
+
+// `highest` is the highest number that an item can have in the shortened gap.
+pub proof fn shortening_above(run: Run, highest: Int) {
+  spec spacing = run.rules.spacing
+  spec part = Run { ..run, above: highest + spacing }
+
+  require run.count > 0, run.wanted_width() <= run.width()
+  require run.distance_to(highest) == run.wanted_width() - spacing, not run.skips(highest)
+
+  claim run.below <= part.above <= run.above
+  claim run.ending_list() == part, part.width() == run.wanted_width()
+
+  prove run.wanted_width() >= 2 * spacing
+  width_up_to(run, run.above)
+  if highest > run.above - spacing { distances_rise(run, run.above - spacing, highest) }
+  width_up_to(run, part.above)
+  prove every above in run.below..part.above {
+    Run { ..run, above }.width() < run.wanted_width()
+  } by {
+    width_up_to(run, above)
+    distances_rise(run, above - spacing, highest)
+  }
+
+  searching_up(run, run.below, part.above)
+}
+
+// `lowest` is the lowest number that an item can have in the shortened gap.
+pub proof fn shortening_below(run: Run, lowest: Int) {
+  spec spacing = run.rules.spacing
+  spec part = Run { ..run, below: lowest - spacing }
+
+  require run.count > 0, run.wanted_width() <= run.width()
+  require run.distance_to(lowest) == run.width() - run.wanted_width() + spacing
+  require not run.skips(lowest)
+
+  claim run.below <= part.below <= run.above
+  claim run.starting_list() == part, part.width() == run.wanted_width()
+
+  prove run.wanted_width() >= 2 * spacing
+  width_up_to(run, run.above)
+  if lowest > run.above - spacing { distances_rise(run, run.above - spacing, lowest) }
+  width_down_to(run, part.below)
+  prove every below in part.below + 1..=run.above {
+    Run { ..run, below }.width() < run.wanted_width()
+  } by {
+    width_down_to(run, below)
+    distances_rise(run, lowest, below + spacing - 1)
+  }
+
+  searching_down(run, run.above, part.below)
+}
