@@ -61,6 +61,23 @@ pub spec fn leave_room_to_insert(numbers: [Int], items: [Item], rules: Rules) ->
   }
 }
 
+// Reserved numbers can push items any distance, so this only covers requests with none.
+pub spec fn stay_near_at_ends(numbers: [Int], items: [Item], rules: Rules) -> Bool {
+  if rules.reserved.is_empty() {
+    every count in 1..numbers.size { stay_near(count, numbers, items, rules) }
+  }
+}
+
+// A run of `count` items at either end reaches less than `count + 1` steps from its neighbor.
+pub spec fn stay_near(count: Int, numbers: [Int], items: [Item], rules: Rules) -> Bool {
+  (size, reach) = (numbers.size, step_in(rules) * (count + 1))
+  0 < count < size
+    and (if is_run(0, count, numbers, items) { numbers[count] - numbers[0] < reach })
+    and if is_run(size - count, size, numbers, items) {
+      numbers[size - 1] - numbers[size - count - 1] < reach
+    }
+}
+
 // `count` changed items in a row, between two neighbors that have the numbers `below` and `above`.
 pub spec data Run { count: Int, below: Int, above: Int, rules: Rules }
 

@@ -7,7 +7,7 @@ part proofs/renumber
 
 import ./keeping
 import ./packing { Packing }
-import ./placement { are_well_spread, leave_room_to_insert }
+import ./placement { are_well_spread, leave_room_to_insert, stay_near_at_ends }
 import ./spreading
 
 // An entry of the list, with the number that it has now. A locked number never changes.
@@ -110,6 +110,9 @@ pub fn plan(items: [Item], rules: Rules) -> List<Change> fails NoRoom {
   // However round a number is, it doesn't use up the room for the next insertion.
   claim if succeeds { leave_room_to_insert(applied(result, items), items, rules) }
 
+  // However wide the range is, items at an end of the list don't use up the rest of it.
+  claim if succeeds { stay_near_at_ends(applied(result, items), items, rules) }
+
   claim never panics
   claim terminates
 
@@ -125,6 +128,7 @@ pub fn plan(items: [Item], rules: Rules) -> List<Change> fails NoRoom {
   // Spreading loses no old number, and can't land on one, or it would keep more than the most.
   proof keeps_as_many(numbers, packed, items, items.size)
   proof placement.spreading_leaves_room(numbers, items, rules)
+  proof placement.spreading_stays_near(numbers, items, rules)
   changes_between(items, numbers)
 }
 

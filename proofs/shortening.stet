@@ -173,3 +173,55 @@ pub proof fn shortening_below(run: Run, lowest: Int) {
 
   searching_down(run, run.above, part.below)
 }
+
+proof fn measuring_unreserved(run: Run, number: Int) {
+  require run.rules.reserved.is_empty(), number >= run.below
+  decreases number - run.below
+  claim run.distance_to(number) == number - run.below
+
+  if number > run.below { measuring_unreserved(run, number - 1) }
+}
+
+proof fn shortening_unreserved(run: Run) {
+  require run.rules.reserved.is_empty(), run.count > 0, run.below <= run.above
+  claim run.ending_list().above - run.below <= run.wanted_width()
+  claim run.above - run.starting_list().below <= run.wanted_width()
+
+  measuring_unreserved(run, run.above)
+  if run.wanted_width() <= run.width() {
+    spec highest = run.below + run.wanted_width() - run.rules.spacing
+    spec lowest = run.above - run.wanted_width() + run.rules.spacing
+    measuring_unreserved(run, highest)
+    measuring_unreserved(run, lowest)
+    shortening_above(run, highest)
+    shortening_below(run, lowest)
+  }
+}
+
+proof fn run_stays_near(first: Int, end: Int, numbers: [Int], rules: Rules) {
+  spec reach = step_in(rules) * (end - first + 1)
+
+  require rules.reserved.is_empty(), is_well_spread_between(first, end, numbers, rules)
+
+  claim if first == 0 and end < numbers.size { numbers[end] - numbers[0] < reach }
+  claim if first > 0 and end == numbers.size { numbers[end - 1] - numbers[first - 1] < reach }
+
+  spec below = neighbor_at(first - 1, numbers, rules)
+  spec above = neighbor_at(end, numbers, rules)
+  shortening_unreserved(Run { count: end - first, below, above, rules })
+}
+
+pub proof fn spreading_stays_near(numbers: [Int], items: [Item], rules: Rules) {
+  require are_well_spread(numbers, items, rules)
+  claim stay_near_at_ends(numbers, items, rules)
+
+  if rules.reserved.is_empty() {
+    prove every count in 1..numbers.size { stay_near(count, numbers, items, rules) } by {
+      spec size = numbers.size
+      if is_run(0, count, numbers, items) { run_stays_near(0, count, numbers, rules) }
+      if is_run(size - count, size, numbers, items) {
+        run_stays_near(size - count, size, numbers, rules)
+      }
+    }
+  }
+}
