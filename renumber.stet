@@ -132,6 +132,12 @@ pub fn plan(items: [Item], rules: Rules) -> List<Change> fails NoRoom {
   changes_between(items, numbers)
 }
 
+// The step never affects whether a request is refused, or how many items change.
+pub proof fn step_costs_nothing(items: [Item], rules: Rules, step: Int?) {
+  claim (plan(items, rules).size catch _ { -1 })
+    == (plan(items, Rules { ..rules, step }).size catch _ { -1 })
+}
+
 fn changes_between(items: [Item], numbers: [Int]) -> List<Change> {
   require numbers.size == items.size
   claim applied(result, items) == numbers, are_real(result, items)
