@@ -31,17 +31,21 @@ With `spacing: 10`, it prints `no room for items 0 to 5: the numbers from 10 to 
 |-|-|
 | `plan(items, rules)` | Returns a list of `Change` in the order of the items, or fails with `NoRoom`. |
 | `Item` | `:new`, `:numbered(n)` or `:locked(n)`. Old numbers may be repeated, out of order or out of range. |
-| `Rules` | `low` and `high` are the range, both included, and can be any Ints. `spacing` is the least difference between neighbors. It's 1 by default and can't be less, so check one from outside with `renumber.Spacing.of(n)`. `reserved` lists the numbers that no item may end up with, even one that has it now. |
+| `Rules` | `low` and `high` are the range, both included, and can be any Ints. `spacing` is the least difference between neighbors. It's 1 by default and can't be less, so check one from outside with `renumber.Spacing.of(n)`. `reserved` lists the numbers that no item may end up with, even one that has it now. `step` is about how far apart changed items go at an end of the list. It can be any Int, and is ten times the spacing by default. One below the spacing counts as the spacing. |
 | `Change` | The item at `index`, counted from 0, goes `from` its old number (none if it's new) `to` another. |
 | `NoRoom` | The `needed()` items from index `first` to `last` have to fit in the numbers from `low` to `high`, where there's `room` for fewer. Locked items at its ends are counted. `cause` is `:too_many_items`, `:locks_out_of_order`, `:lock_out_of_range` or `:lock_reserved`. |
 
 **Apply the changes together.** One item may get the number that another is giving up, so a column with a unique index needs that check put off until all are made.
 
+**Give a sort column a large step.** If its range is wide, a step such as 1,000 leaves room for later insertions. With a spacing of 1 and no step, appended items are only about 10 apart, however wide the range is.
+
+**If you know which item was moved, pass it as `:new`,** so that it's the one to change. Among numberings that change equally few items, none is promised, though the same request always gets the same answer. In 10, 30, 20, 40, either 30 or 20 could be the one that moved.
+
 ## How new numbers are chosen
 Each run of changed items fills the gap between two neighbors. An end of the range counts as a neighbor that is one spacing outside it, so with a spacing of 1, the range 1 to 100 is the gap between 0 and 101.
 
-1. **Even positions.** The items' even positions cut the gap into equal steps, rounded to whole numbers, with halves going down. Reserved numbers don't count toward a step, except those that are less than the spacing from a neighbor, where no item could go anyway.
-2. **The roundest grid.** The items go on unreserved multiples of the largest of 5, 10, 50, 100 and so on, up to 5 × 10^18, that can keep them all the spacing, and half a step, from each other and from the neighbors. Reserved numbers don't count toward the half step either. If no such grid fits, they go on plain whole numbers, and keep just the spacing.
+1. **Even positions.** The items' even positions cut the gap into even steps, and are rounded to whole numbers, with halves going down. Reserved numbers don't count toward an even step, except those that are less than the spacing from a neighbor, where no item could go anyway.
+2. **The roundest grid.** The items go on unreserved multiples of the largest of 5, 10, 50, 100 and so on, up to 5 × 10^18, that can keep them all the spacing, and half an even step, from each other and from the neighbors. Reserved numbers don't count toward the half step either. If no such grid fits, they go on plain whole numbers, and keep just the spacing.
 3. **The nearest number.** From the last item back, each takes the number on that grid that is nearest its even position and leaves room for the items before it. Of two that are equally near, it takes the lower.
 
 | Between | New items | They get |
@@ -52,27 +56,43 @@ Each run of changed items fills the gap between two neighbors. An end of the ran
 | 99 and 200 | 1 | 150, since 100 would leave no room after 99 |
 | The ends of the range 1 to 999 | 4 | 200, 400, 600, 800 |
 | The same, with 1 to 499 reserved | 1 | 700, since 500 would leave no free number before it |
-| The ends of the range 1 to 100 | 20 | 5, 10, 14, 19 and so on, since multiples of 5 would end at 100, less than half a step from 101 |
+| The ends of the range 1 to 100 | 20 | 5, 10, 14, 19 and so on, since multiples of 5 would end at 100, less than half an even step from 101 |
 | The ends of the range 1 to 104 | 20 | 5, 10, 15, 20 and so on |
+
+### At the ends of the list
+A run that ends the list, after an item that keeps its number, has its gap shortened first. Its upper neighbor is the lowest number that makes the gap's even step equal to the rules' `step`, so for three items the gap is four steps wide, without the reserved numbers. If the end of the range is nearer, that stays the neighbor. The items are then spread as above, so they favor round numbers, and needn't land on multiples of the step.
+
+The start of the list is the mirror of that. A list in which no item keeps its number is spread through the whole range.
+
+| In the range 1 to 999 | The new items get |
+|-|-|
+| 10, 20, 30, new, new, new | 40, 50, 60 |
+| 10, 20, 37, new | 50 |
+| New, new, 500, 510 | 480, 490 |
+| 980, 990, new | 995, since the range ends sooner |
+| 10, 20, 30, new, with 31 to 99 reserved | 110 |
 
 ## Speed
 A million items took 0.02 to 0.3 seconds with nothing reserved. The slowest case measured, a million shuffled items among a million scattered reserved numbers, took 6 to 8 seconds. The width of the range matters little. test/large.stet has these cases.
 
 ## What's proved
-These hold for every call of `plan`, and are its claims in renumber.stet.
+These hold for every call of `plan`, and are claimed in renumber.stet.
 - Once the changes are made, the numbers rise by at least the spacing, and each is in the range and isn't reserved.
 - A locked number never changes.
 - No valid numbering changes fewer items.
 - Every new item gets a number, no item is changed twice, and no change leaves a number as it was.
 - A request is refused only if no valid numbering exists. The stretch that's named ends at locks or at the ends of the list and range, and never reaches past a lock. Its `room` is exactly how many items it can hold, which is too few. Its `cause` blames a lock exactly when one at the stretch's ends is reserved, out of range or out of order.
-- The new numbers in every gap are the ones that the three steps above give: on the roundest grid that fits, and as near their even positions as it allows. placement.stet has the exact words.
-- Wherever a gap's even step is at least four spacings, there's still a valid number for one more item on either side of each item that changed. In a tighter gap, a round number may take that room.
+- The new numbers in every gap are the ones that the three steps above give: on the roundest grid that fits, and as near their even positions as it allows. At an end of the list, that's in the gap as it's been shortened. placement.stet has the exact words.
+- Wherever a gap's even step is at least four spacings, there's still a valid number for one more item on either side of each item that changed. At an end of the list, that's about the shortened gap, so it takes a `step` of at least four spacings. In a tighter gap, a round number may take that room.
+- With nothing reserved, n changed items at an end of the list are all less than n + 1 steps from the item next to them that keeps its number.
+- The step never affects whether a request is refused, or how many items change.
 - `plan` always ends, and never panics, short of running out of memory.
 
 The proofs stop at what `plan` returns, so applying its changes is up to you. They don't say which items stay when several choices change equally few.
 
 These are only tested:
 - A refusal's `needed()` and message, and which stretch is named when several are short of room.
-- With nothing reserved, new numbers are at least half a step from their neighbors even when no round grid fits.
+- The step never affects which items change, or what a refusal says.
+- With nothing reserved, new numbers are at least half an even step from their neighbors even when no round grid fits.
 
 The tests also compare `plan` with two slow versions: one tries every number for every item, and the other spreads items by listing every number in a gap. Speed isn't proved, but test/large.stet fails if a list of a million takes 100 seconds. That `spacing` is at least 1 is checked when the `Rules` are made.

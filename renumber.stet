@@ -85,6 +85,7 @@ pub fn plan(items: [Item], rules: Rules) -> List<Change> fails NoRoom {
   }
 
   // The new numbers are on the roundest grid that fits each gap, and near their even positions.
+  // A gap at an end of the list is first shortened to match the step.
   claim if succeeds { are_well_spread(applied(result, items), items, rules) }
 
   // Only an impossible request is refused.
