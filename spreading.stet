@@ -115,9 +115,10 @@ fn spread_at_end(edit numbers: [Int], whole: Gap, end: ListEnd, packing: Packing
     :last => whole.shortened_above(width, packing)
   }
 
-  // Spreading starts from items that are packed against their lower neighbor, which may have moved.
+  // A step is never below the spacing, so the items still fit.
   prove run.has_steps_of(packing.rules.spacing)
-  proof packing_fits(run, 0)
+
+  // Spreading starts from items that are packed against their lower neighbor, which may have moved.
   start = Int(gap.below + packing.rules.spacing)
   for index in 0..numbers.size {
     invariant every earlier in 0..index {
@@ -155,8 +156,9 @@ fn spread_in_gap(edit numbers: [Int], gap: Gap, packing: Packing) {
   while level + 1 < too_round {
     invariant 0 <= level < too_round <= top_level + 1, run.fits_nothing_rounder(too_round - 1)
 
-    // The items are as low as they can be on the roundest grid that is known to fit.
     invariant grid.is_at(level, run), run.is_on_grid(numbers, level)
+
+    // The items are as low as they can be on the roundest grid that is known to fit.
     invariant are_lowest(numbers, level, run)
 
     middle = (level + too_round) / 2

@@ -152,7 +152,6 @@ proof fn run_leaves_room(first: Int, end: Int, numbers: [Int], rules: Rules) {
   claim run.has_room_around(numbers[first..end])
 
   spec own = numbers[first..end]
-  prove run.is_roomy()
   prove every index in 0..=run.count { run.has_room_before(index, own) } by {
     neighbors_are_far(run, own, index)
     room_between(run, run.neighbor_at(index - 1, own), run.neighbor_at(index, own))

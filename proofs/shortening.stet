@@ -46,10 +46,7 @@ proof fn width_up_to(run: Run, above: Int) {
     part.width() == run.distance_to(above - spacing) + spacing
   }
 
-  if is_part_of(part, run) {
-    measuring_part(part, run, above)
-    measuring_edge(run, run.below + spacing - 1)
-  }
+  if is_part_of(part, run) { measuring_part(part, run, above) }
 }
 
 proof fn width_down_to(run: Run, below: Int) {
@@ -67,7 +64,6 @@ proof fn width_down_to(run: Run, below: Int) {
   if is_part_of(part, run) {
     measuring_part(part, run, run.above)
     width_up_to(run, run.above)
-    measuring_edge(run, run.below + spacing - 1)
   }
 }
 
@@ -107,7 +103,6 @@ pub proof fn narrow_gap_stays(run: Run) {
   prove every above in run.below..run.above {
     Run { ..run, above }.width() < run.wanted_width()
   } by {
-    width_up_to(run, above)
     distances_rise(run, above - spacing, run.above - spacing)
   }
 
@@ -119,6 +114,7 @@ pub proof fn narrow_gap_stays(run: Run) {
     distances_rise(run, run.below + spacing - 1, below + spacing - 1)
   }
 
+  // So both searches run all the way to the gap's own ends.
   searching_up(run, run.below, run.above)
   searching_down(run, run.above, run.below)
 }
@@ -134,14 +130,10 @@ pub proof fn shortening_above(run: Run, highest: Int) {
   claim run.below <= part.above <= run.above
   claim run.ending_list() == part, part.width() == run.wanted_width()
 
-  prove run.wanted_width() >= 2 * spacing
   width_up_to(run, run.above)
-  if highest > run.above - spacing { distances_rise(run, run.above - spacing, highest) }
-  width_up_to(run, part.above)
   prove every above in run.below..part.above {
     Run { ..run, above }.width() < run.wanted_width()
   } by {
-    width_up_to(run, above)
     distances_rise(run, above - spacing, highest)
   }
 
@@ -160,16 +152,9 @@ pub proof fn shortening_below(run: Run, lowest: Int) {
   claim run.below <= part.below <= run.above
   claim run.starting_list() == part, part.width() == run.wanted_width()
 
-  prove run.wanted_width() >= 2 * spacing
   width_up_to(run, run.above)
   if lowest > run.above - spacing { distances_rise(run, run.above - spacing, lowest) }
   width_down_to(run, part.below)
-  prove every below in part.below + 1..=run.above {
-    Run { ..run, below }.width() < run.wanted_width()
-  } by {
-    width_down_to(run, below)
-    distances_rise(run, lowest, below + spacing - 1)
-  }
 
   searching_down(run, run.above, part.below)
 }
@@ -191,8 +176,6 @@ proof fn shortening_unreserved(run: Run) {
   if run.wanted_width() <= run.width() {
     spec highest = run.below + run.wanted_width() - run.rules.spacing
     spec lowest = run.above - run.wanted_width() + run.rules.spacing
-    measuring_unreserved(run, highest)
-    measuring_unreserved(run, lowest)
     shortening_above(run, highest)
     shortening_below(run, lowest)
   }

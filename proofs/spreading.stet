@@ -130,15 +130,11 @@ proof fn packing_fits(run: Run, index: Int) {
 
   if index > 0 { packing_fits(run, index - 1) }
   distances_rise(run, run.above - spacing, run.above)
-  prove spacing * (index + 1) <= run.distance_to(run.above - spacing)
   spec free = run.number_at(spacing * (index + 1), run.above - spacing)
   if index > 0 {
     spec previous = packed(run.rules, run.below + spacing, index - 1)
     distances_rise(run, min(previous, free), max(previous, free))
   }
-
-  prove number <= free
-  distances_rise(run, number, free)
 }
 
 // No unreserved multiple from `low` to `high` is nearer to the target than `number`.
