@@ -6,6 +6,7 @@ pub module
 part proofs/renumber
 
 import ./keeping
+import ./ordering
 import ./packing { Packing }
 import ./placement { are_well_spread, leave_room_to_insert, stay_near_at_ends }
 import ./spreading
@@ -137,6 +138,33 @@ pub fn plan(items: [Item], rules: Rules) -> List<Change> fails NoRoom {
 pub proof fn step_costs_nothing(items: [Item], rules: Rules, step: Int?) {
   claim (plan(items, rules).size catch _ { -1 })
     == (plan(items, Rules { ..rules, step }).size catch _ { -1 })
+}
+
+// One step toward the final numbers. Its `from` is the number that the item has at that moment.
+pub type Write = Change
+
+// The item at `index` has the same old `number` as the earlier one at `first`.
+pub data RepeatedNumber { index: Size, first: Size, number: Int }
+
+RepeatedNumber is Shown {
+  fn text(self) -> Text { "item {@index} repeats item {@first}'s number, {@number}" }
+}
+
+// The item at `index` has to wait on a free number while the rest of its ring moves, but none is
+// free.
+pub data NoParking { index: Size }
+
+NoParking is Shown {
+  fn text(self) -> Text {
+    "item {@index} has nowhere to park, so a spare number is needed"
+  }
+}
+
+// Returns writes that end in the numbering that `plan` gives. If they're made in order, none uses a
+// number that an item has at that moment.
+pub fn plan_writes(items: [Item], rules: Rules) -> List<Write>
+    fails NoRoom | RepeatedNumber | NoParking {
+  ordering.order_writes(items, plan(items, rules))
 }
 
 fn changes_between(items: [Item], numbers: [Int]) -> List<Change> {

@@ -1,0 +1,71 @@
+import renumber { Item, NoParking, NoRoom, RepeatedNumber, Rules, Write, plan_writes }
+
+fn numbered(numbers: [Int]) -> List<Item> { numbers.map(number => :numbered(number)) }
+
+fn described(writes: [Write]) -> Text {
+  lines = writes.map(write => {
+    from = if write.from is some(number) { "{number}" } else { "none" }
+    "{write.index}: {from} → {write.to}"
+  })
+
+  lines.join(", ")
+}
+
+// The writes, or else the refusal's message.
+fn answer(items: [Item], rules: Rules) -> Text {
+  described(plan_writes(items, rules)) catch refusal { "{refusal}" }
+}
+
+test "changes that need no number in use are written in the order of the list" {
+  items: List<Item> = [:locked(10), :numbered(60), :numbered(20), :numbered(30), :new, :locked(50)]
+  expect answer(items, Rules { low: 1, high: 99 }) == "1: 60 → 15, 4: none → 40"
+}
+
+test "a list that is valid or empty needs no writes, even with no number free" {
+  expect plan_writes(numbered([10, 20, 30]), Rules { low: 1, high: 99 }) == []
+  expect plan_writes([], Rules { low: 1, high: 99 }) == []
+  expect plan_writes(numbered([1, 2, 3, 4]), Rules { low: 1, high: 4 }) == []
+}
+
+test "each write is of the earliest item whose new number is free" {
+  items: List<Item> = [:numbered(2), :numbered(3), :new, :new, :numbered(4)]
+  expect answer(items, Rules { low: 1, high: 5 })
+    == "0: 2 → 1, 1: 3 → 2, 2: none → 3, 4: 4 → 5, 3: none → 4"
+}
+
+test "an item that was passed over goes before later ones, once its number is free" {
+  items: List<Item> = [:new, :numbered(1), :numbered(2), :new]
+  expect answer(items, Rules { low: 1, high: 4 }) == "2: 2 → 3, 1: 1 → 2, 0: none → 1, 3: none → 4"
+}
+
+test "a ring with nowhere to park is refused" {
+  (items, rules) = (numbered([2, 3, 4, 1]), Rules { low: 1, high: 4 })
+  expect plan_writes(items, rules) fails NoParking { index: 3 }
+  expect answer(items, rules) == "item 3 has nowhere to park, so a spare number is needed"
+}
+
+test "of several rings with nowhere to park, the one with the earliest item is named" {
+  // The first ring is items 0, 3 and 4. Item 4 moves farthest, and comes after the other ring.
+  items = numbered([4, 3, 2, 5, 1])
+  expect plan_writes(items, Rules { low: 1, high: 5 }) fails NoParking { index: 4 }
+}
+
+test "a repeated number is refused, though it's accepted when changes are asked for" {
+  (items, rules) = (numbered([10, 20, 20, 10]), Rules { low: 1, high: 99 })
+  expect plan_writes(items, rules) fails RepeatedNumber { index: 2, first: 1, number: 20 }
+  expect answer(items, rules) == "item 2 repeats item 1's number, 20"
+  expect renumber.plan(items, rules).size == 2
+}
+
+test "a repeated number is refused even if it's out of range or locked" {
+  rules = Rules { low: 1, high: 99 }
+  expect answer(numbered([-5, 10, -5]), rules) == "item 2 repeats item 0's number, -5"
+  expect answer([:numbered(10), :locked(10)], rules) == "item 1 repeats item 0's number, 10"
+}
+
+test "too little room is reported before a repeated number" {
+  (items, rules) = (numbered([10, 20, 20, 10]), Rules { low: 1, high: 3 })
+  expect plan_writes(items, rules) fails NoRoom { room: 3, .. }
+  expect answer(items, rules)
+    == "no room for items 0 to 3: the numbers from 1 to 3 can hold 3, not 4"
+}
