@@ -4,7 +4,7 @@
 // to get the same one, so each blocks at most one other. That sorts the changed items into rings,
 // and chains that end at a free number.
 
-import ./renumber { Change, Item, NoParking, RepeatedNumber, Write }
+import ./renumber { Change, Item, NoParking, RepeatedNumber, Rules, Write }
 
 // Each item's old number and its final one, and the other item that starts with that final one.
 type Moves { from: List<Int?>, to: List<Int>, blockers: List<Size?> }
@@ -12,12 +12,12 @@ type Moves { from: List<Int?>, to: List<Int>, blockers: List<Size?> }
 // The writes so far, and each item's number once they've been made.
 type Progress { writes: List<Write>, numbers: List<Int?> }
 
-pub fn order_writes(items: [Item], changes: [Change]) -> List<Write>
+pub fn order_writes(items: [Item], changes: [Change], rules: Rules, spare: Int?) -> List<Write>
     fails RepeatedNumber | NoParking {
   holders = find_holders(items)
   moves = Moves.new(items, changes, holders)
   var progress = Progress { writes: [], numbers: moves.from }
-  refuse_rings(moves)
+  write_rings(edit progress, moves, find_parking(holders, rules, spare))
   write_chains(edit progress, moves)
   progress.writes
 }
@@ -31,6 +31,18 @@ fn find_holders(items: [Item]) -> Map<Int, Size> fails RepeatedNumber {
   }
 
   holders
+}
+
+fn find_parking(holders: Map<Int, Size>, rules: Rules, spare: Int?) -> Int? {
+  if spare is some(number) and not holders.has(number) { return number }
+
+  // This only passes numbers that are reserved or in use, however wide the range is.
+  reserved = Set.of(rules.reserved)
+  for number in rules.low..=rules.high {
+    if not reserved.has(number) and not holders.has(number) { return number }
+  }
+
+  none
 }
 
 fn Moves.new(items: [Item], changes: [Change], holders: Map<Int, Size>) -> Moves {
@@ -54,12 +66,22 @@ fn Progress.has_finished(self, index: Size, moves: Moves) -> Bool {
   @numbers[index] == moves.to[index]
 }
 
-fn refuse_rings(moves: Moves) fails NoParking {
+// A ring ends up with the same numbers that it began with, so the parking number is free again for
+// the next ring, and for a chain that needs it.
+fn write_rings(edit progress: Progress, moves: Moves, parking: Int?) fails NoParking {
   var seen = List.filled(moves.to.size, false)
   for first in 0..moves.to.size {
     ring = find_ring(first, edit seen, moves) else continue
-    fail NoParking { index: ring[find_farthest(ring, moves)] }
+    parked = find_farthest(ring, moves)
+    number = parking else fail NoParking { index: ring[parked] }
+    write_ring(edit progress, ring[parked..] + ring[..parked], number, moves)
   }
+}
+
+// Parks the ring's first item, which frees the number that its last one needs, and works back.
+fn write_ring(edit progress: Progress, ring: [Size], parking: Int, moves: Moves) {
+  progress.write(ring[0], parking)
+  for index in reverse ring { progress.write(index, moves.to[index]) }
 }
 
 // Returns the ring that `first` is in, unless it's been seen. Each of its items is blocked by the

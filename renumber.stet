@@ -161,10 +161,12 @@ NoParking is Shown {
 }
 
 // Returns writes that end in the numbering that `plan` gives. If they're made in order, none uses a
-// number that an item has at that moment.
-pub fn plan_writes(items: [Item], rules: Rules) -> List<Write>
+// number that an item has at that moment. Where items need each other's numbers in a ring, one is
+// parked on `spare`, which can be any number. If there's no spare, or an item has it, it's parked
+// on the lowest number that the rules allow and no item has.
+pub fn plan_writes(items: [Item], rules: Rules, spare: Int? = none) -> List<Write>
     fails NoRoom | RepeatedNumber | NoParking {
-  ordering.order_writes(items, plan(items, rules))
+  ordering.order_writes(items, plan(items, rules), rules, spare)
 }
 
 fn changes_between(items: [Item], numbers: [Int]) -> List<Change> {

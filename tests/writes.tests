@@ -12,8 +12,8 @@ fn described(writes: [Write]) -> Text {
 }
 
 // The writes, or else the refusal's message.
-fn answer(items: [Item], rules: Rules) -> Text {
-  described(plan_writes(items, rules)) catch refusal { "{refusal}" }
+fn answer(items: [Item], rules: Rules, spare: Int? = none) -> Text {
+  described(plan_writes(items, rules, spare)) catch refusal { "{refusal}" }
 }
 
 test "changes that need no number in use are written in the order of the list" {
@@ -38,9 +38,43 @@ test "an item that was passed over goes before later ones, once its number is fr
   expect answer(items, Rules { low: 1, high: 4 }) == "2: 2 → 3, 1: 1 → 2, 0: none → 1, 3: none → 4"
 }
 
+test "a ring parks its farthest item on the spare, and can be resumed partway" {
+  rules = Rules { low: 1, high: 4 }
+  expect answer(numbered([2, 3, 4, 1]), rules, spare: 0)
+    == "3: 1 → 0, 0: 2 → 1, 1: 3 → 2, 2: 4 → 3, 3: 0 → 4"
+  expect answer(numbered([1, 3, 4, 0]), rules, spare: 0) == "1: 3 → 2, 2: 4 → 3, 3: 0 → 4"
+}
+
+test "a ring goes first, so it can park on a number that another item is to get" {
+  expect answer([:new, :numbered(3), :numbered(2)], Rules { low: 1, high: 3 })
+    == "1: 3 → 1, 2: 2 → 3, 1: 1 → 2, 0: none → 1"
+}
+
+test "every ring parks on the spare if it's free, or else on the lowest free, unreserved number" {
+  items: List<Item> = [:numbered(20), :numbered(10), :locked(30), :numbered(50), :numbered(40)]
+  rules = Rules { low: 10, high: 50, spacing: 10, reserved: [11] }
+  on_12 = "0: 20 → 12, 1: 10 → 20, 0: 12 → 10, 3: 50 → 12, 4: 40 → 50, 3: 12 → 40"
+  expect answer(items, rules) == on_12
+  expect answer(items, rules, spare: 30) == on_12
+  expect answer(items, rules, spare: 11) == on_12.replace("12", "11")
+}
+
+test "a ring can span the whole of Int" {
+  (low, high) = (Int.min_value(), Int.max_value())
+  expect answer(numbered([-1, high - 1, low]), Rules { low, high: high - 1, spacing: high })
+    == "2: {low} → {low + 1}, 0: -1 → {low}, 1: {high - 1} → -1, 2: {low + 1} → {high - 1}"
+}
+
+test "the search for a parking number stops at the largest Int" {
+  high = Int.max_value()
+  items = numbered([high, high - 1])
+  expect plan_writes(items, Rules { low: high - 1, high }) fails NoParking { index: 0 }
+}
+
 test "a ring with nowhere to park is refused" {
   (items, rules) = (numbered([2, 3, 4, 1]), Rules { low: 1, high: 4 })
   expect plan_writes(items, rules) fails NoParking { index: 3 }
+  expect plan_writes(items, rules, spare: 2) fails NoParking { index: 3 }
   expect answer(items, rules) == "item 3 has nowhere to park, so a spare number is needed"
 }
 
