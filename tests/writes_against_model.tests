@@ -1,0 +1,107 @@
+import random
+import renumber { Change, Item, NoParking, NoRoom, RepeatedNumber, Rules, Write }
+import ./model
+import ./writes_model
+
+type Outcome = written(List<Write>) | no_room(NoRoom) | repeated(RepeatedNumber) | stuck(NoParking)
+
+fn outcome(request: fn() -> List<Write> fails NoRoom | RepeatedNumber | NoParking) -> Outcome {
+  Outcome.written(request()) catch refusal {
+    match refusal {
+      NoRoom(stretch) => :no_room(stretch)
+      RepeatedNumber(repeat) => :repeated(repeat)
+      NoParking(ring) => :stuck(ring)
+    }
+  }
+}
+
+fn final_numbers(items: [Item], rules: Rules) -> List<Int> {
+  model.apply(items, renumber.plan(items, rules))
+}
+
+fn expect_agreement(items: [Item], rules: Rules, spare: Int?) {
+  actual = outcome(() => renumber.plan_writes(items, rules, spare))
+  expect actual
+    == outcome(() => writes_model.plan_writes(items, final_numbers(items, rules), rules, spare))
+  if actual is :written(writes) { expect_no_harm(writes, items, rules, spare) }
+}
+
+// Makes the writes as a column with a unique index would, and asks again after each one.
+fn expect_no_harm(writes: [Write], items: [Item], rules: Rules, spare: Int?) {
+  wanted = final_numbers(items, rules)
+  var now = copy items
+  for write in writes {
+    expect now[write.index] is not :locked(_) and model.old_number(now[write.index]) == write.from
+    expect not now.any(item => model.old_number(item) == write.to)
+    now[write.index] = :numbered(write.to)
+
+    changed = Set.of(renumber.plan_writes(now, rules, spare).map(again => again.index))
+    expect changed.size <= count_unfinished(now, wanted)
+  }
+
+  expect count_unfinished(now, wanted) == 0
+  rings = writes_model.rings(items.map(model.old_number), wanted)
+  expect writes.size == count_unfinished(items, wanted) + rings.size
+}
+
+fn count_unfinished(items: [Item], wanted: [Int]) -> Int {
+  var count = 0
+  for index, item in items { count += Int(model.old_number(item) != wanted[index]) }
+  count
+}
+
+test "every list of up to four items in a small range gets the model's writes" {
+  var choices: List<Item> = [:new, :locked(2), :locked(3)]
+  for number in 0..=5 { choices.push(:numbered(number)) }
+
+  spare: Int? = each(none, 0, 2)
+  rules = Rules { low: 1, high: 4, spacing: each(1, 2), reserved: each([], [2]) }
+  for size in 0..=4 {
+    for code in 0..choices.size.pow(size) {
+      items = List.filled_by(size, at => choices[code / choices.size.pow(at) % choices.size])
+      expect_agreement(items, rules, spare)
+    }
+  }
+}
+
+// The range is nearly full, and items trade numbers, so that there are often several rings.
+fn crowded_request(edit rng: random.Rng, low: Int) -> (List<Item>, Rules) {
+  (width, spacing) = (1 + rng.below(24), 1 + rng.below(2))
+  reserved = List.filled_by(rng.below(3), _ => low + rng.below(width))
+  var numbers = List<Int>()
+  for offset in 0..width by spacing {
+    if not reserved.has(low + offset) and rng.below(20) > 0 { numbers.push(low + offset) }
+  }
+
+  var items = numbers.map(number => Item.numbered(number))
+  for _ in 0..rng.below(items.size + 1) {
+    index = rng.below(items.size)
+    match rng.below(16) {
+      0 | 1 => items[index] = :new
+      2 => items[index] = :locked(numbers[index])
+      3 => items[index] = :numbered(low + rng.below(24))
+      else => items.swap(index, rng.below(items.size))
+    }
+  }
+
+  (items, Rules { low, high: low + (width - 1), spacing, reserved })
+}
+
+test "crowded requests get the model's writes, even at the ends of Int" (seed: u64, spare: Int?) {
+  var rng = random.new(seed)
+  for low in [1, -10, Int.min_value(), Int.max_value() - 23] {
+    (items, rules) = crowded_request(edit rng, low)
+    expect_agreement(items, rules, spare)
+    expect_agreement(items, rules, low + rng.below(24))
+  }
+}
+
+test "moving any one of 40 items in the range 1 to 50 gets the model's writes" {
+  from = each(0..40)
+  for to in 0..40 {
+    var items = List.filled_by(40, at => Item.numbered(at + 1))
+    moved = items.remove(from)
+    items.insert(to, moved)
+    expect_agreement(items, Rules { low: 1, high: 50 }, none)
+  }
+}
