@@ -4,28 +4,54 @@
 // to get the same one, so each blocks at most one other. That sorts the changed items into rings,
 // and chains that end at a free number.
 
-import ./renumber { Change, Item, NoParking, RepeatedNumber, Rules, Write }
+part proofs/ordering
+
+import ./renumber { Change, Item, NoParking, RepeatedNumber, Rules, Write, applied, are_real }
+import ./writing {
+  are_safe, distance_moved, has_no_repeats, is_free, is_parked, is_ring, moves_farthest,
+  numbers_after, old_numbers, reach, times_written,
+}
 
 // Each item's old number and its final one, and the other item that starts with that final one.
 type Moves { from: List<Int?>, to: List<Int>, blockers: List<Size?> }
+  claim @from.size == @to.size and @blockers.size == @to.size
+  claim has_no_repeats(@from) and are_rising(@to)
+  claim every index, blocker in @blockers { is_blocker(blocker, index, @from, @to) }
 
 // The writes so far, and each item's number once they've been made.
-type Progress { writes: List<Write>, numbers: List<Int?> }
+type Progress { writes: List<Write>, numbers: List<Int?>, start: ProofOnly<List<Int?>> }
+  claim @numbers == numbers_after(@writes, @start) and are_safe(@writes, @start)
 
 pub fn order_writes(items: [Item], changes: [Change], rules: Rules, spare: Int?) -> List<Write>
     fails RepeatedNumber | NoParking {
+  spec from = old_numbers(items)
+  spec to = applied(changes, items)
+
+  proved require are_real(changes, items), are_rising(to)
+  claim if succeeds { are_safe(result, from) and reach(result, from, to) }
+
   holders = find_holders(items)
   moves = Moves.new(items, changes, holders)
-  var progress = Progress { writes: [], numbers: moves.from }
+  var progress = Progress { writes: [], numbers: moves.from, start: proof_only(moves.from) }
   write_rings(edit progress, moves, find_parking(holders, rules, spare))
   write_chains(edit progress, moves)
+  prove every index in 0..to.size {
+    if from[index] == to[index] { not is_parked(index, from, to) }
+  } by {
+    chains_never_park(index, moves)
+  }
+
   progress.writes
 }
 
 // Maps each old number to the index of the item that has it.
 fn find_holders(items: [Item]) -> Map<Int, Size> fails RepeatedNumber {
+  claim if succeeds { are_holders(result, old_numbers(items), items.size) }
+
   var holders = Map<Int, Size>()
   for index, item in items {
+    invariant are_holders(holders, old_numbers(items), index)
+
     number = item.number() else continue
     if holders.put(number, index) is some(first) { fail RepeatedNumber { index, first, number } }
   }
@@ -34,6 +60,8 @@ fn find_holders(items: [Item]) -> Map<Int, Size> fails RepeatedNumber {
 }
 
 fn find_parking(holders: Map<Int, Size>, rules: Rules, spare: Int?) -> Int? {
+  claim if result is some(number) { not holders.has(number) }
+
   if spare is some(number) and not holders.has(number) { return number }
 
   // This only passes numbers that are reserved or in use, however wide the range is.
@@ -46,10 +74,20 @@ fn find_parking(holders: Map<Int, Size>, rules: Rules, spare: Int?) -> Int? {
 }
 
 fn Moves.new(items: [Item], changes: [Change], holders: Map<Int, Size>) -> Moves {
+  proved require are_real(changes, items), are_rising(applied(changes, items))
+  proved require are_holders(holders, old_numbers(items), items.size)
+  claim result.from == old_numbers(items), result.to == applied(changes, items)
+
   // Every new item has a change, which replaces its stand-in 0.
   var to = items.map(item => item.number() else 0)
   var blockers = List<Size?>.filled(items.size, none)
-  for change in changes {
+  for at, change in changes {
+    invariant to == applied(changes[..at], items) and blockers.size == items.size
+    invariant every index, blocker in blockers {
+      is_blocker(blocker, index, old_numbers(items), to)
+        or (items[index] is :new and every done in changes[..at] { done.index != index })
+    }
+
     to[change.index] = change.to
     blockers[change.index] = holders.get(change.to)
   }
@@ -58,6 +96,13 @@ fn Moves.new(items: [Item], changes: [Change], holders: Map<Int, Size>) -> Moves
 }
 
 fn Progress.write(edit self, index: Size, to: Int) {
+  proved require index < @numbers.size, is_free(to, @numbers)
+  claim @numbers == (old @numbers).with_item_at(index, to), @start == old @start
+  claim @writes == old @writes + [Write { index, from: (old @numbers)[index], to }]
+  claim every other: Int {
+    times_written(other, @writes) == times_written(other, old @writes) + Int(other == index)
+  }
+
   @writes.push(Write { index, from: @numbers[index], to })
   @numbers[index] = to
 }
@@ -69,26 +114,109 @@ fn Progress.has_finished(self, index: Size, moves: Moves) -> Bool {
 // A ring ends up with the same numbers that it began with, so the parking number is free again for
 // the next ring, and for a chain that needs it.
 fn write_rings(edit progress: Progress, moves: Moves, parking: Int?) fails NoParking {
+  proved require progress.is_at_rest(moves), progress.numbers == moves.from
+  proved require if parking is some(number) { is_free(number, moves.from) }
+  claim if succeeds {
+    progress.is_at_rest(moves) and progress.has_only_chains_left(moves)
+  }
+
   var seen = List.filled(moves.to.size, false)
   for first in 0..moves.to.size {
+    invariant progress.is_at_rest(moves) and moves.has_whole_rings(seen)
+    invariant if parking is some(number) { is_free(number, progress.numbers) }
+    invariant every index, is_seen in seen {
+      if is_seen {
+        progress.numbers[index] == moves.to[index] or moves.is_in_chain(index)
+      } else {
+        index >= first and progress.numbers[index] == moves.from[index]
+      }
+    }
+
     ring = find_ring(first, edit seen, moves) else continue
     parked = find_farthest(ring, moves)
+    proof only_one_parks(ring, ring[parked], moves)
     number = parking else fail NoParking { index: ring[parked] }
+    proof ring_turns(ring, ring[parked..] + ring[..parked], parked, moves.from, moves.to)
     write_ring(edit progress, ring[parked..] + ring[..parked], number, moves)
   }
 }
 
 // Parks the ring's first item, which frees the number that its last one needs, and works back.
 fn write_ring(edit progress: Progress, ring: [Size], parking: Int, moves: Moves) {
+  spec before = old progress
+
+  proved require progress.is_at_rest(moves), is_ring(ring, moves.from, moves.to)
+  proved require is_free(parking, progress.numbers), is_free(parking, moves.from)
+  proved require every index in ring {
+    progress.numbers[index] == moves.from[index]
+      and is_parked(index, moves.from, moves.to) == (index == ring[0])
+  }
+
+  claim progress.is_at_rest(moves), is_free(parking, progress.numbers)
+  claim every index, number in progress.numbers {
+    number == if ring.has(index) { some(moves.to[index]) } else { (old progress).numbers[index] }
+  }
+
+  proof ring_is_stuck(ring, moves)
   progress.write(ring[0], parking)
-  for index in reverse ring { progress.write(index, moves.to[index]) }
+  for at, index in reverse ring {
+    invariant progress.start == moves.from
+    invariant every other, number in progress.numbers {
+      if ring[at..].has(other) {
+        number == moves.to[other]
+      } else if other == ring[0] {
+        number == parking
+      } else {
+        number == before.numbers[other]
+      }
+    }
+
+    invariant every other in 0..moves.to.size {
+      times_written(other, progress.writes)
+        == times_written(other, before.writes) + Int(other == ring[0]) + Int(ring[at..].has(other))
+    }
+
+    progress.write(index, moves.to[index])
+  }
 }
 
 // Returns the ring that `first` is in, unless it's been seen. Each of its items is blocked by the
 // next. Items that are passed are marked as seen, so that a long chain is only followed once.
 fn find_ring(first: Size, edit seen: [Bool], moves: Moves) -> List<Size>? {
+  proved require first < seen.size, moves.has_whole_rings(seen)
+  claim moves.has_whole_rings(seen), seen[first]
+  claim if result is some(ring) {
+    is_ring(ring, moves.from, moves.to)
+      and (every index in ring { not (old seen)[index] })
+      and every index, was_seen in old seen { seen[index] == (was_seen or ring.has(index)) }
+  } else {
+    every index, was_seen in old seen {
+      if was_seen { seen[index] } else { not seen[index] or moves.is_in_chain(index) }
+    }
+  }
+
   var path = List<Size>(), index = first
   while not seen[index] {
+    decreases seen.count(is_seen => not is_seen)
+    invariant index < seen.size,
+      every passed in path { passed < seen.size and not (old seen)[passed] }
+    invariant every other, was_seen in old seen { seen[other] == (was_seen or path.has(other)) }
+    invariant every j in 0..path.size {
+      every i in 0..j { path[i] != path[j] }
+    }
+
+    invariant every at in 1..path.size { moves.blockers[path[at - 1]] == path[at] }
+    invariant if path.last() is some(last) {
+      path[0] == first and index != first and moves.blockers[last] == index
+    } else {
+      index == first
+    }
+
+    invariant if moves.is_in_chain(index) {
+      every passed in path { moves.is_in_chain(passed) }
+    }
+
+    proof chain_grows(index, moves)
     seen[index] = true
     path.push(index)
     index = try moves.blockers[index]
@@ -100,19 +228,31 @@ fn find_ring(first: Size, edit seen: [Bool], moves: Moves) -> List<Size>? {
 
 // The position in the ring of the item that moves farthest, or the earliest in the list of several.
 fn find_farthest(ring: [Size], moves: Moves) -> Size {
+  proved require is_ring(ring, moves.from, moves.to)
+  claim result < ring.size, moves_farthest(ring[result], ring, moves.from, moves.to)
+
   ring.find_max_by(index => (moves.distance(index), -index)) else panic("a ring is never empty")
 }
 
 fn Moves.distance(self, index: Size) -> i128 {
+  claim result == distance_moved(index, @from, @to)
+
   from = @from[index] else panic("a new item is never in a ring")
   max(i128(from) - @to[index], i128(@to[index]) - from)
 }
 
 // Makes the remaining changes, always taking the earliest item whose new number is free.
 fn write_chains(edit progress: Progress, moves: Moves) {
+  proved require progress.is_at_rest(moves), progress.has_only_chains_left(moves)
+  claim progress.is_at_rest(moves)
+  claim every index in 0..moves.to.size { progress.numbers[index] == moves.to[index] }
+
   // For each item, an earlier one that was passed over because it needs this one's number.
   var waiting = List<Size?>.filled(moves.to.size, none)
   for index in 0..moves.to.size {
+    invariant progress.is_at_rest(moves) and progress.has_only_chains_left(moves)
+    invariant progress.are_waiting(waiting, index, none, moves)
+
     if progress.has_finished(index, moves) { continue }
     if moves.blockers[index] is some(blocker) and not progress.has_finished(blocker, moves) {
       waiting[blocker] = index
@@ -122,8 +262,17 @@ fn write_chains(edit progress: Progress, moves: Moves) {
     // A write frees just one number, so an item that was waiting for it is now the earliest.
     var next: Size? = index
     while next is some(ready) {
+      invariant progress.is_at_rest(moves) and progress.has_only_chains_left(moves)
+      invariant progress.are_waiting(waiting, index + 1, next, moves)
+      invariant if next is some(free) {
+        free <= index and is_free(moves.to[free], progress.numbers)
+      }
+
+      proof chains_never_park(ready, moves)
       progress.write(ready, moves.to[ready])
       next = waiting[ready]
     }
   }
+
+  proof nothing_is_left(progress, waiting, moves)
 }

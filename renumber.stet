@@ -10,6 +10,7 @@ import ./ordering
 import ./packing { Packing }
 import ./placement { are_well_spread, leave_room_to_insert, stay_near_at_ends }
 import ./spreading
+import ./writing { are_safe, old_numbers, reach }
 
 // An entry of the list, with the number that it has now. A locked number never changes.
 pub type Item = new | numbered(Int) | locked(Int)
@@ -166,6 +167,17 @@ NoParking is Shown {
 // on the lowest number that the rules allow and no item has.
 pub fn plan_writes(items: [Item], rules: Rules, spare: Int? = none) -> List<Write>
     fails NoRoom | RepeatedNumber | NoParking {
+  spec from = old_numbers(items)
+
+  // No write gives an item a number that another has at that moment, and no lock is written.
+  claim if succeeds { are_safe(result, from) }
+  claim if succeeds {
+    every write in result { items[write.index] is not :locked(_) }
+  }
+
+  // The writes end in the numbering that `plan` gives, with one extra write for each ring.
+  claim if succeeds { reach(result, from, applied(plan(items, rules), items)) }
+
   ordering.order_writes(items, plan(items, rules), rules, spare)
 }
 

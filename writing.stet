@@ -1,0 +1,81 @@
+// Defines what a list of writes has to do, as README.md's "One write at a time" does. It's only for
+// claims, and shares nothing with the code that they judge.
+
+import ./renumber { Item, Write }
+
+pub spec fn old_numbers(items: [Item]) -> [Int?] { items.map(item => item.number()) }
+
+// Each item's number once the writes have been made.
+pub spec fn numbers_after(writes: [Write], start: [Int?]) -> [Int?] {
+  claim result.size == start.size
+
+  last = writes.last() else return start
+  before = numbers_after(writes[..writes.size - 1], start)
+  if last.index < start.size { before.with_item_at(last.index, last.to) } else { before }
+}
+
+pub spec fn is_free(number: Int, numbers: [Int?]) -> Bool {
+  every other in numbers { other != number }
+}
+
+pub spec fn has_no_repeats(numbers: [Int?]) -> Bool {
+  every j in 0..numbers.size {
+    every i in 0..j { numbers[i] is none or numbers[i] != numbers[j] }
+  }
+}
+
+// Each write takes an item from the number that it has at that moment, to one that no item has.
+pub spec fn are_safe(writes: [Write], start: [Int?]) -> Bool {
+  every at, write in writes { is_safe(write, numbers_after(writes[..at], start)) }
+}
+
+pub spec fn is_safe(write: Write, numbers: [Int?]) -> Bool {
+  write.index < numbers.size and write.from == numbers[write.index] and is_free(write.to, numbers)
+}
+
+pub spec fn times_written(index: Int, writes: [Write]) -> Int {
+  writes.count(write => write.index == index)
+}
+
+// The writes end in the numbers `to`. A parked item is written twice, any other changed item once,
+// and an unchanged one never.
+pub spec fn reach(writes: [Write], from: [Int?], to: [Int]) -> Bool {
+  from.size == to.size and every index in 0..to.size {
+    numbers_after(writes, from)[index] == to[index]
+      and times_written(index, writes)
+        == Int(from[index] != to[index]) + Int(is_parked(index, from, to))
+  }
+}
+
+// Each of these items is to get the number that the next has now, and the last the first's.
+pub spec fn is_ring(ring: [Int], from: [Int?], to: [Int]) -> Bool {
+  ring.size > 1
+    and (every index in ring { 0 <= index < min(from.size, to.size) })
+    and (every j in 0..ring.size {
+      every i in 0..j { ring[i] != ring[j] }
+    })
+    and (every at in 1..ring.size { from[ring[at]] == to[ring[at - 1]] })
+    and from[ring[0]] == to[ring[ring.size - 1]]
+}
+
+// The item is in a ring, and it's the one there that moves farthest, or the earliest of several.
+pub spec fn is_parked(index: Int, from: [Int?], to: [Int]) -> Bool {
+  any ring: [Size] {
+    is_ring(ring, from, to) and moves_farthest(index, ring, from, to)
+  }
+}
+
+pub spec fn moves_farthest(index: Int, ring: [Int], from: [Int?], to: [Int]) -> Bool {
+  ring.has(index) and every other in ring {
+    distance_moved(other, from, to) < distance_moved(index, from, to)
+      or (distance_moved(other, from, to) == distance_moved(index, from, to) and index <= other)
+  }
+}
+
+pub spec fn distance_moved(index: Int, from: [Int?], to: [Int]) -> Int {
+  if 0 <= index < min(from.size, to.size) and from[index] is some(number) {
+    max(number - to[index], to[index] - number)
+  } else {
+    0
+  }
+}
