@@ -8,8 +8,9 @@ part proofs/ordering
 
 import ./renumber { Change, Item, NoParking, RepeatedNumber, Rules, Write, applied, are_real }
 import ./writing {
-  are_safe, distance_moved, has_no_repeats, is_free, is_parked, is_ring, moves_farthest,
-  numbers_after, old_numbers, reach, times_written,
+  are_safe, can_park_on, count_unfinished, distance_moved, go_straight_or_park, has_no_repeats,
+  is_first_repeat, is_free, is_parked, is_parking, is_ring, moves_farthest, numbers_after,
+  old_numbers, reach, times_written,
 }
 
 // Each item's old number and its final one, and the other item that starts with that final one.
@@ -29,11 +30,22 @@ pub fn order_writes(items: [Item], changes: [Change], rules: Rules, spare: Int?)
 
   proved require are_real(changes, items), are_rising(to)
   claim if succeeds { are_safe(result, from) and reach(result, from, to) }
+  claim if succeeds { go_straight_or_park(result, from, to, rules, spare) }
+  claim if fails RepeatedNumber(repeat) {
+    is_first_repeat(repeat, from)
+  } else {
+    has_no_repeats(from)
+  }
+
+  claim if fails NoParking(ring) {
+    is_parked(ring.index, from, to)
+      and every number: Int { not can_park_on(number, from, rules, spare) }
+  }
 
   holders = find_holders(items)
   moves = Moves.new(items, changes, holders)
   var progress = Progress { writes: [], numbers: moves.from, start: proof_only(moves.from) }
-  write_rings(edit progress, moves, find_parking(holders, rules, spare))
+  write_rings(edit progress, moves, find_parking(holders, rules, spare, proof_only(from)))
   write_chains(edit progress, moves)
   prove every index in 0..to.size {
     if from[index] == to[index] { not is_parked(index, from, to) }
@@ -47,6 +59,7 @@ pub fn order_writes(items: [Item], changes: [Change], rules: Rules, spare: Int?)
 // Maps each old number to the index of the item that has it.
 fn find_holders(items: [Item]) -> Map<Int, Size> fails RepeatedNumber {
   claim if succeeds { are_holders(result, old_numbers(items), items.size) }
+  claim if fails repeat { is_first_repeat(repeat, old_numbers(items)) }
 
   var holders = Map<Int, Size>()
   for index, item in items {
@@ -59,14 +72,28 @@ fn find_holders(items: [Item]) -> Map<Int, Size> fails RepeatedNumber {
   holders
 }
 
-fn find_parking(holders: Map<Int, Size>, rules: Rules, spare: Int?) -> Int? {
-  claim if result is some(number) { not holders.has(number) }
+fn find_parking(
+  holders: Map<Int, Size>,
+  rules: Rules,
+  spare: Int?,
+  start: ProofOnly<List<Int?>>,
+) -> Int? {
+  proved require are_holders(holders, start, start.size)
+  claim if result is some(number) {
+    is_parking(number, start, rules, spare)
+  } else {
+    every number: Int { not can_park_on(number, start, rules, spare) }
+  }
 
   if spare is some(number) and not holders.has(number) { return number }
 
   // This only passes numbers that are reserved or in use, however wide the range is.
   reserved = Set.of(rules.reserved)
   for number in rules.low..=rules.high {
+    invariant every lower: Int {
+      if lower < number { not can_park_on(lower, start, rules, spare) }
+    }
+
     if not reserved.has(number) and not holders.has(number) { return number }
   }
 
@@ -114,15 +141,21 @@ fn Progress.has_finished(self, index: Size, moves: Moves) -> Bool {
 // A ring ends up with the same numbers that it began with, so the parking number is free again for
 // the next ring, and for a chain that needs it.
 fn write_rings(edit progress: Progress, moves: Moves, parking: Int?) fails NoParking {
-  proved require progress.is_at_rest(moves), progress.numbers == moves.from
+  proved require progress.is_at_rest(moves), progress.numbers == moves.from, progress.writes == []
   proved require if parking is some(number) { is_free(number, moves.from) }
   claim if succeeds {
     progress.is_at_rest(moves) and progress.has_only_chains_left(moves)
   }
 
+  claim if succeeds { moves.only_park_on(parking, progress.writes) }
+  claim if fails ring {
+    parking is none and is_parked(ring.index, moves.from, moves.to)
+  }
+
   var seen = List.filled(moves.to.size, false)
   for first in 0..moves.to.size {
     invariant progress.is_at_rest(moves) and moves.has_whole_rings(seen)
+    invariant moves.only_park_on(parking, progress.writes)
     invariant if parking is some(number) { is_free(number, progress.numbers) }
     invariant every index, is_seen in seen {
       if is_seen {
@@ -152,7 +185,9 @@ fn write_ring(edit progress: Progress, ring: [Size], parking: Int, moves: Moves)
       and is_parked(index, moves.from, moves.to) == (index == ring[0])
   }
 
+  proved require moves.only_park_on(parking, progress.writes)
   claim progress.is_at_rest(moves), is_free(parking, progress.numbers)
+  claim moves.only_park_on(parking, progress.writes)
   claim every index, number in progress.numbers {
     number == if ring.has(index) { some(moves.to[index]) } else { (old progress).numbers[index] }
   }
@@ -160,7 +195,7 @@ fn write_ring(edit progress: Progress, ring: [Size], parking: Int, moves: Moves)
   proof ring_is_stuck(ring, moves)
   progress.write(ring[0], parking)
   for at, index in reverse ring {
-    invariant progress.start == moves.from
+    invariant progress.start == moves.from and moves.only_park_on(parking, progress.writes)
     invariant every other, number in progress.numbers {
       if ring[at..].has(other) {
         number == moves.to[other]
@@ -245,6 +280,10 @@ fn Moves.distance(self, index: Size) -> i128 {
 fn write_chains(edit progress: Progress, moves: Moves) {
   proved require progress.is_at_rest(moves), progress.has_only_chains_left(moves)
   claim progress.is_at_rest(moves)
+  claim every write in progress.writes {
+    (old progress).writes.has(write) or moves.to.get(write.index) == write.to
+  }
+
   claim every index in 0..moves.to.size { progress.numbers[index] == moves.to[index] }
 
   // For each item, an earlier one that was passed over because it needs this one's number.
@@ -262,6 +301,7 @@ fn write_chains(edit progress: Progress, moves: Moves) {
     // A write frees just one number, so an item that was waiting for it is now the earliest.
     var next: Size? = index
     while next is some(ready) {
+      decreases count_unfinished(progress.numbers, moves.to)
       invariant progress.is_at_rest(moves) and progress.has_only_chains_left(moves)
       invariant progress.are_waiting(waiting, index + 1, next, moves)
       invariant if next is some(free) {
@@ -269,6 +309,7 @@ fn write_chains(edit progress: Progress, moves: Moves) {
       }
 
       proof chains_never_park(ready, moves)
+      proof one_more_finished(ready, progress.numbers, moves.to)
       progress.write(ready, moves.to[ready])
       next = waiting[ready]
     }

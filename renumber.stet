@@ -10,7 +10,10 @@ import ./ordering
 import ./packing { Packing }
 import ./placement { are_well_spread, leave_room_to_insert, stay_near_at_ends }
 import ./spreading
-import ./writing { are_safe, old_numbers, reach }
+import ./writing {
+  are_safe, can_park_on, go_straight_or_park, has_no_repeats, is_first_repeat, is_parked,
+  old_numbers, reach,
+}
 
 // An entry of the list, with the number that it has now. A locked number never changes.
 pub type Item = new | numbered(Int) | locked(Int)
@@ -177,6 +180,25 @@ pub fn plan_writes(items: [Item], rules: Rules, spare: Int? = none) -> List<Writ
 
   // The writes end in the numbering that `plan` gives, with one extra write for each ring.
   claim if succeeds { reach(result, from, applied(plan(items, rules), items)) }
+  claim if succeeds {
+    go_straight_or_park(result, from, applied(plan(items, rules), items), rules, spare)
+  }
+
+  // The first refusal that applies is given, and what it says is true.
+  claim if plan(items, rules) fails stretch {
+    fails NoRoom(same) and same == stretch
+  } else {
+    not (fails NoRoom(_)) and (fails RepeatedNumber(_)) == not has_no_repeats(from)
+  }
+
+  claim if fails RepeatedNumber(repeat) { is_first_repeat(repeat, from) }
+  claim if fails NoParking(ring) {
+    is_parked(ring.index, from, applied(plan(items, rules), items))
+      and every number: Int { not can_park_on(number, from, rules, spare) }
+  }
+
+  claim never panics
+  claim terminates
 
   ordering.order_writes(items, plan(items, rules), rules, spare)
 }

@@ -1,7 +1,7 @@
 // Defines what a list of writes has to do, as README.md's "One write at a time" does. It's only for
 // claims, and shares nothing with the code that they judge.
 
-import ./renumber { Item, Write }
+import ./renumber { Item, RepeatedNumber, Rules, Write, is_allowed }
 
 pub spec fn old_numbers(items: [Item]) -> [Int?] { items.map(item => item.number()) }
 
@@ -24,6 +24,14 @@ pub spec fn has_no_repeats(numbers: [Int?]) -> Bool {
   }
 }
 
+// It names two items with the same number, and no item before the later one repeats any.
+pub spec fn is_first_repeat(repeat: RepeatedNumber, numbers: [Int?]) -> Bool {
+  repeat.first < repeat.index < numbers.size
+    and numbers[repeat.first] == repeat.number
+    and numbers[repeat.index] == repeat.number
+    and has_no_repeats(numbers[..repeat.index])
+}
+
 // Each write takes an item from the number that it has at that moment, to one that no item has.
 pub spec fn are_safe(writes: [Write], start: [Int?]) -> Bool {
   every at, write in writes { is_safe(write, numbers_after(writes[..at], start)) }
@@ -35,6 +43,12 @@ pub spec fn is_safe(write: Write, numbers: [Int?]) -> Bool {
 
 pub spec fn times_written(index: Int, writes: [Write]) -> Int {
   writes.count(write => write.index == index)
+}
+
+pub spec fn count_unfinished(numbers: [Int?], to: [Int]) -> Int {
+  range_list(0, to.size).count(index => {
+    0 <= index < min(numbers.size, to.size) and numbers[index] != to[index]
+  })
 }
 
 // The writes end in the numbers `to`. A parked item is written twice, any other changed item once,
@@ -77,5 +91,30 @@ pub spec fn distance_moved(index: Int, from: [Int?], to: [Int]) -> Int {
     max(number - to[index], to[index] - number)
   } else {
     0
+  }
+}
+
+pub spec fn can_park_on(number: Int, start: [Int?], rules: Rules, spare: Int?) -> Bool {
+  is_free(number, start) and (spare == number or is_allowed(number, rules))
+}
+
+// It's the spare if that's free, and otherwise the lowest free number that the rules allow.
+pub spec fn is_parking(number: Int, start: [Int?], rules: Rules, spare: Int?) -> Bool {
+  can_park_on(number, start, rules, spare)
+    and (spare == number or every other: Int {
+      if can_park_on(other, start, rules, spare) { spare != other and number <= other }
+    })
+}
+
+// Each write is to its item's final number, or else to the parking number.
+pub spec fn go_straight_or_park(
+  writes: [Write],
+  from: [Int?],
+  to: [Int],
+  rules: Rules,
+  spare: Int?,
+) -> Bool {
+  every write in writes {
+    to.get(write.index) == write.to or is_parking(write.to, from, rules, spare)
   }
 }

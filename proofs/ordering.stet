@@ -46,6 +46,10 @@ spec fn Moves.has_whole_rings(self, seen: [Bool]) -> Bool {
   }
 }
 
+spec fn Moves.only_park_on(self, parking: Int?, writes: [Write]) -> Bool {
+  every write in writes { @to.get(write.index) == write.to or parking == write.to }
+}
+
 // Each item is either untouched or finished, so none is parked at the moment.
 spec fn Progress.is_at_rest(self, moves: Moves) -> Bool {
   @start == moves.from and every index in 0..moves.to.size {
@@ -162,6 +166,11 @@ proof fn ring_turns(ring: [Int], turned: [Int], start: Int, from: [Int?], to: [I
   require is_ring(ring, from, to), 0 <= start < ring.size, turned == ring[start..] + ring[..start]
   claim is_ring(turned, from, to), turned[0] == ring[start]
   claim every index: Int { turned.has(index) == ring.has(index) }
+}
+
+proof fn one_more_finished(index: Int, numbers: [Int?], to: [Int]) {
+  require numbers.size == to.size, 0 <= index < to.size, numbers[index] != to[index]
+  claim count_unfinished(numbers.with_item_at(index, to[index]), to) < count_unfinished(numbers, to)
 }
 
 // If any items were left, they would be a stuck group.
