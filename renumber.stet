@@ -3,7 +3,7 @@
 
 pub module
 
-part proofs/renumber
+part proofs/renumber, proofs/resuming
 
 import ./keeping
 import ./ordering
@@ -11,8 +11,8 @@ import ./packing { Packing }
 import ./placement { are_well_spread, leave_room_to_insert, stay_near_at_ends }
 import ./spreading
 import ./writing {
-  are_safe, can_park_on, go_straight_or_park, has_no_repeats, is_first_repeat, is_parked,
-  old_numbers, reach,
+  are_safe, can_park_on, count_unfinished, go_straight_or_park, has_no_repeats, is_first_repeat,
+  is_parked, numbers_after, old_numbers, reach, stand_after,
 }
 
 // An entry of the list, with the number that it has now. A locked number never changes.
@@ -201,6 +201,34 @@ pub fn plan_writes(items: [Item], rules: Rules, spare: Int? = none) -> List<Writ
   claim terminates
 
   ordering.order_writes(items, plan(items, rules), rules, spare)
+}
+
+// If I stop after any write and ask again, I'm not refused, and no more items change than were
+// still unfinished.
+pub proof fn writes_can_be_resumed(
+  items: [Item],
+  rules: Rules,
+  spare: Int?,
+  writes: [Write],
+  done: Size,
+  now: [Item],
+) {
+  require plan_writes(items, rules, spare) returns answer and answer == writes
+  require done <= writes.size, stand_after(now, writes[..done], items)
+
+  spec to = applied(plan(items, rules), items)
+
+  claim plan_writes(now, rules, spare) succeeds
+  claim plan(now, rules).size <= count_unfinished(old_numbers(now), to)
+
+  stays_valid(to, now, writes[..done], items, rules)
+  nothing_repeats(writes, done, old_numbers(items))
+  unfinished_are_not_kept(now, to)
+  if done < writes.size {
+    prove can_park_on(writes[done].to, old_numbers(now), rules, spare)
+  } else if plan(now, rules) returns changes {
+    finished_list_has_no_ring(now, to, changes)
+  }
 }
 
 fn changes_between(items: [Item], numbers: [Int]) -> List<Change> {

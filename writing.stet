@@ -14,6 +14,13 @@ pub spec fn numbers_after(writes: [Write], start: [Int?]) -> [Int?] {
   if last.index < start.size { before.with_item_at(last.index, last.to) } else { before }
 }
 
+// `now` is the list once the writes have been made, with the same items locked.
+pub spec fn stand_after(now: [Item], writes: [Write], items: [Item]) -> Bool {
+  now.size == items.size
+    and old_numbers(now) == numbers_after(writes, old_numbers(items))
+    and every index, item in items { (now[index] is :locked(_)) == (item is :locked(_)) }
+}
+
 pub spec fn is_free(number: Int, numbers: [Int?]) -> Bool {
   every other in numbers { other != number }
 }
