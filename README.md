@@ -35,11 +35,62 @@ With `spacing: 10`, it prints `no room for items 0 to 5: the numbers from 10 to 
 | `Change` | The item at `index`, counted from 0, goes `from` its old number (none if it's new) `to` another. |
 | `NoRoom` | The `needed()` items from index `first` to `last` have to fit in the numbers from `low` to `high`, where there's `room` for fewer. Locked items at its ends are counted. `cause` is `:too_many_items`, `:locks_out_of_order`, `:lock_out_of_range` or `:lock_reserved`. |
 
-**Apply the changes together.** One item may get the number that another is giving up, so a column with a unique index needs that check put off until all are made.
+**Apply the changes together.** One item may get the number that another is giving up. If you can only make one move at a time, as in a column with a unique index, ask for [writes](#one-write-at-a-time) instead.
 
 **Give a sort column a large step.** If its range is wide, a step such as 1,000 leaves room for later insertions. With a spacing of 1 and no step, appended items are only about 10 apart, however wide the range is.
 
 **If you know which item was moved, pass it as `:new`,** so that it's the one to change. Among numberings that change equally few items, none is promised, though the same request always gets the same answer. In 10, 30, 20, 40, either 30 or 20 could be the one that moved.
+
+## One write at a time
+A column with a unique index, a lighting desk and a shelf all refuse a number that's in use. `plan_writes` reaches the same numbering as `plan`, by writes that are safe if you make them in order. The numbers needn't rise or keep their spacing until the last is made.
+
+```stet
+import local/renumber { Item, Rules }
+
+fn main() {
+  // The first item has been moved to the end, and every number in the range is in use.
+  items: List<Item> = [:numbered(2), :numbered(3), :numbered(4), :numbered(1)]
+
+  writes = renumber.plan_writes(items, Rules { low: 1, high: 4 }, spare: 0) catch refusal {
+    Console.print("{refusal}")
+    return
+  }
+
+  for write in writes { Console.print("item {write.index} gets {write.to}") }
+}
+```
+```text
+item 3 gets 0
+item 0 gets 1
+item 1 gets 2
+item 2 gets 3
+item 3 gets 4
+```
+
+Without the spare, it prints `item 3 has nowhere to park, so a spare number is needed`.
+
+| Name | What it is |
+|-|-|
+| `plan_writes(items, rules, spare)` | Returns a list of `Write`, or fails with the first of `NoRoom`, `RepeatedNumber` and `NoParking` that applies. `spare` is optional. It can be any Int, even one that's out of range or reserved. |
+| `Write` | A `Change` whose `from` is the number that the item has at that moment. |
+| `RepeatedNumber` | The item at `index` is the earliest to repeat an old `number`, which the item at `first` has too. `plan` accepts such a list. |
+| `NoParking` | There's a ring and no parking number, so a spare that no item has is needed. The item at `index` would be parked first. |
+
+To tell the refusals apart, import those types and write `match refusal { NoRoom(stretch) => …; RepeatedNumber(repeat) => …; NoParking(ring) => … }`.
+
+**Deleted items must give up their numbers before the first write.** They aren't in the list, so their numbers count as free.
+
+**Pass a copied item as `:new`.** With its original's number, it's refused as a repeat.
+
+**You can stop after any write.** Ask again with the numbers as they stand, and the same rules and spare. You won't be refused, and no more items will change than were still unfinished, though they may end in another numbering.
+
+### The order of the writes
+Changed items form a *ring* when each is to get the number that the next has now, and the last is to get the first's. One item in each ring is *parked* on a free number, so it's written twice. Every other changed item is written once.
+
+1. **Rings,** one whole ring at a time, in the order of their earliest items. The item whose old and new numbers are farthest apart is parked, or the earliest of several. Then whichever of the ring's items has its new number free is written, until the parked one has its own.
+2. **The other changes.** Each write is of the earliest item whose new number is free at that moment.
+
+Every ring has the same parking number. It's the spare, if you give one that no item has at the start. Otherwise it's the lowest number in the range that isn't reserved and that no item has at the start.
 
 ## How new numbers are chosen
 Each run of changed items fills the gap between two neighbors. An end of the range counts as a neighbor that is one spacing outside it, so with a spacing of 1, the range 1 to 100 is the gap between 0 and 101.
@@ -75,6 +126,8 @@ The start of the list is the mirror of that. A list in which no item keeps its n
 ## Speed
 A million items took 0.02 to 0.3 seconds with nothing reserved. The slowest case measured, a million shuffled items among a million scattered reserved numbers, took 6 to 8 seconds. The width of the range matters little. test/large.stet has these cases.
 
+`plan_writes` adds a little to that. A million items in one ring, half a million rings or one long shift took 0.1 to 0.6 seconds in all, and 2 seconds among a million reserved numbers. test/large_writes.stet has those.
+
 ## What's proved
 These hold for every call of `plan`, and are claimed in renumber.stet.
 - Once the changes are made, the numbers rise by at least the spacing, and each is in the range and isn't reserved.
@@ -96,3 +149,18 @@ These are only tested:
 - With nothing reserved, new numbers are at least half an even step from their neighbors even when no round grid fits.
 
 The tests also compare `plan` with two slow versions: one tries every number for every item, and the other spreads items by listing every number in a gap. Speed isn't proved, but test/large.stet fails if a list of a million takes 100 seconds. That `spacing` is at least 1 is checked when the `Rules` are made.
+
+### Of the writes
+These hold for every call of `plan_writes`. They're claimed in renumber.stet, and writing.stet has the exact words.
+- Each write takes an item from the number that it has at that moment to one that no item has, and no locked item is written.
+- The writes end in the numbering that `plan` gives. The item that moves farthest in each ring, or the earliest of several, is written twice. Every other changed item is written once, and no other item at all.
+- Each write is to its item's final number, or to the parking number as it's described above.
+- If you stop after any write, and ask again with the numbers as they stand and the same locks, rules and spare, you aren't refused, and no more items change than were still unfinished.
+- Whatever `plan` refuses gets the same refusal. Any other list is refused as a repeat exactly when two items have the same old number, and the earliest repeat is named. The only other refusal names an item that has to be parked, when there's no parking number.
+- `plan_writes` always ends, and never panics, short of running out of memory.
+
+These are only tested, against the examples and a slow version that searches the whole list for each write:
+- The order of the writes, beyond its being safe.
+- Which ring's item is named, when several have nowhere to park.
+
+The refusals' messages are tested by examples, and test/large_writes.stet fails if a million items take 60 seconds.
