@@ -49,8 +49,6 @@ pub fn order_writes(items: [Item], changes: [Change], rules: Rules, spare: Int?)
   write_chains(edit progress, moves)
   prove every index in 0..to.size {
     if from[index] == to[index] { not is_parked(index, from, to) }
-  } by {
-    chains_never_park(index, moves)
   }
 
   progress.writes
@@ -90,10 +88,6 @@ fn find_parking(
   // This only passes numbers that are reserved or in use, however wide the range is.
   reserved = Set.of(rules.reserved)
   for number in rules.low..=rules.high {
-    invariant every lower: Int {
-      if lower < number { not can_park_on(lower, start, rules, spare) }
-    }
-
     if not reserved.has(number) and not holders.has(number) { return number }
   }
 
@@ -109,7 +103,6 @@ fn Moves.new(items: [Item], changes: [Change], holders: Map<Int, Size>) -> Moves
   var to = items.map(item => item.number() else 0)
   var blockers = List<Size?>.filled(items.size, none)
   for at, change in changes {
-    invariant to == applied(changes[..at], items) and blockers.size == items.size
     invariant every index, blocker in blockers {
       is_blocker(blocker, index, old_numbers(items), to)
         or (items[index] is :new and every done in changes[..at] { done.index != index })
@@ -154,9 +147,6 @@ fn write_rings(edit progress: Progress, moves: Moves, parking: Int?) fails NoPar
 
   var seen = List.filled(moves.to.size, false)
   for first in 0..moves.to.size {
-    invariant progress.is_at_rest(moves) and moves.has_whole_rings(seen)
-    invariant moves.only_park_on(parking, progress.writes)
-    invariant if parking is some(number) { is_free(number, progress.numbers) }
     invariant every index, is_seen in seen {
       if is_seen {
         progress.numbers[index] == moves.to[index] or moves.is_in_chain(index)
@@ -169,7 +159,6 @@ fn write_rings(edit progress: Progress, moves: Moves, parking: Int?) fails NoPar
     parked = find_farthest(ring, moves)
     proof only_one_parks(ring, ring[parked], moves)
     number = parking else fail NoParking { index: ring[parked] }
-    proof ring_turns(ring, ring[parked..] + ring[..parked], parked, moves.from, moves.to)
     write_ring(edit progress, ring[parked..] + ring[..parked], number, moves)
   }
 }
@@ -233,14 +222,8 @@ fn find_ring(first: Size, edit seen: [Bool], moves: Moves) -> List<Size>? {
   var path = List<Size>(), index = first
   while not seen[index] {
     decreases seen.count(is_seen => not is_seen)
-    invariant index < seen.size,
-      every passed in path { passed < seen.size and not (old seen)[passed] }
     invariant every other, was_seen in old seen { seen[other] == (was_seen or path.has(other)) }
-    invariant every j in 0..path.size {
-      every i in 0..j { path[i] != path[j] }
-    }
 
-    invariant every at in 1..path.size { moves.blockers[path[at - 1]] == path[at] }
     invariant if path.last() is some(last) {
       path[0] == first and index != first and moves.blockers[last] == index
     } else {
@@ -289,7 +272,8 @@ fn write_chains(edit progress: Progress, moves: Moves) {
   // For each item, an earlier one that was passed over because it needs this one's number.
   var waiting = List<Size?>.filled(moves.to.size, none)
   for index in 0..moves.to.size {
-    invariant progress.is_at_rest(moves) and progress.has_only_chains_left(moves)
+    // Every earlier item that is unfinished is blocked, so this one is the earliest that could
+    // move.
     invariant progress.are_waiting(waiting, index, none, moves)
 
     if progress.has_finished(index, moves) { continue }

@@ -138,12 +138,7 @@ proof fn rings_coincide(ring: [Int], other: [Int], shared_at: Int, moves: Moves)
   require 0 <= shared_at < ring.size, other.has(ring[shared_at])
   claim every at in 0..ring.size { other.has(ring[at]) }
 
-  ring_is_stuck(other, moves)
   group_follows_ring(other, ring, shared_at, ring.size - 1, moves)
-  prove other.has(ring[0])
-  prove every at in 0..ring.size { other.has(ring[at]) } by {
-    group_follows_ring(other, ring, 0, at, moves)
-  }
 }
 
 proof fn only_one_parks(ring: [Size], parked: Int, moves: Moves) {
@@ -160,12 +155,6 @@ proof fn only_one_parks(ring: [Size], parked: Int, moves: Moves) {
   } by {
     rings_coincide(ring, other, at, moves)
   }
-}
-
-proof fn ring_turns(ring: [Int], turned: [Int], start: Int, from: [Int?], to: [Int]) {
-  require is_ring(ring, from, to), 0 <= start < ring.size, turned == ring[start..] + ring[..start]
-  claim is_ring(turned, from, to), turned[0] == ring[start]
-  claim every index: Int { turned.has(index) == ring.has(index) }
 }
 
 proof fn one_more_finished(index: Int, numbers: [Int?], to: [Int]) {

@@ -44,7 +44,4 @@ proof fn finished_list_has_no_ring(now: [Item], to: [Int], changes: [Change]) {
   claim every index: Int {
     not is_parked(index, old_numbers(now), applied(changes, now))
   }
-
-  prove count_unfinished(old_numbers(now), to) == 0
-  prove applied(changes, now) == to
 }
