@@ -1,7 +1,15 @@
 # Notes
 
 ## Open questions about the spec
-None.
+**Should a moved item give way even when that breaks a rule below?** The ticket asks for the
+numbering that passing each moved item as new would give. It doesn't name rules 4 and 7 to 10, so
+where that numbering breaks one, the rule is kept. None of the ticket's cases is affected.
+- Rule 4. As new, 10, moved 25, 30 would change 25 to 20, so instead nothing changes. And
+  10, 50, moved 20, moved 30, 60 would change two items, so instead just the 50 changes.
+- Rules 7 to 9. As new, moved 300, new in 1 to 999 would end as 300, 700. The moved item keeps its
+  number, so the new one stays near it, at 310.
+- Rule 10. As new, 10, moved 30, moved 20 would change only the 20 with a step of 20, and only the
+  30 with a step of 5. So which items change is always settled as if I gave no step.
 
 ## Rules that must always hold
 1. My numbers rise along the list, at least the spacing apart.
@@ -19,21 +27,28 @@ None.
    sooner. If no item keeps its number, they're spread through the whole range.
 10. My step never affects which items change, whether I'm refused, or what a refusal says.
 11. The same request always gets the same answer.
-12. When I ask for writes, none gives an item a number that another has at that moment, and no
-    locked item is ever written. Rules 1 and 2 needn't hold until the last write is made.
+12. When I ask for writes, none gives an item a number that another has at that moment, even a
+    moved one, and no locked item is ever written. Rules 1 and 2 needn't hold until the last write
+    is made.
 13. My writes end in the numbering that the changes give. One item in each ring is written twice,
     every other changed item once, and no other item at all.
 14. If I stop after any write, and ask again with the numbers as they stand and the same rules and
     spare, I'm not refused, and no more items change than were still unfinished.
 15. I'm refused writes only if no valid numbering exists, two items have the same old number, or a
     ring has no parking number. I'm told the first of those that applies, and get no writes.
+16. An item that I pass as moved is the one to give way. My list ends in the numbering that I'd get
+    by passing each moved item as new, unless that breaks one of rules 4 and 7 to 10.
+17. Passing a numbered item as moved never affects whether I'm refused, or what the refusal says.
 
 ## Other rules
 - The step is any whole number. Without one it's ten times the spacing, and one below the spacing
   counts as the spacing. No spacing or step is too large.
 - An item on a reserved number moves, and a lock on one is refused.
 - An item may get a number that another gives up.
-- Among numberings that change equally few items, none is promised.
+- Among numberings that change equally few items, I get one that changes the fewest of those that I
+  didn't pass as moved. Beyond that and rule 16, none is promised.
+- Apart from giving way, a moved item is an item with an old number. Its change and first write are
+  from that number, which is in use until then, so it can be in a ring, be parked or be a repeat.
 - An old number that is out of range or out of order isn't an error. Its item just moves. So does
   one that is repeated, unless I ask for writes.
 - A lock on a number that no item may have is refused as a stretch of that one item, with no room.
