@@ -2,7 +2,8 @@
 //
 // Two items can both keep their numbers if the items between them fit, so the job is to find the
 // longest chain of items in which each leaves room for the next. That's the usual search for a
-// longest increasing subsequence, with "leaves room for" in place of "is less than".
+// longest increasing subsequence, with "leaves room for" in place of "is less than". Of
+// several longest chains, it takes one that keeps the fewest moved items.
 
 part proofs/keeping, proofs/refusing
 
@@ -36,6 +37,9 @@ fn Anchor.leaves_room(self, index: Size, limit: Int, packing: Packing) -> Bool {
   @number <= limit and @lowest(index, packing) <= limit
 }
 
+// The end of a chain, and how many of the items that the chain keeps are moved ones.
+type Choice { end: Anchor, moved: Size }
+
 // Returns a valid number for each item, with as many as possible unchanged. The others are as low
 // as they can be.
 pub fn keep_most(items: [Item], packing: Packing) -> List<Int> fails NoRoom {
@@ -65,6 +69,11 @@ pub fn keep_most(items: [Item], packing: Packing) -> List<Int> fails NoRoom {
   // than a shorter one.
   var ends: List<Anchor> = [start]
 
+  // choices[k] has ends[k] last, after any equally long chains that leave less room but keep fewer
+  // moved items. For speed, it's only kept up if there are such items.
+  has_moved = items.any(item => item is :moved(_))
+  var choices: List<List<Choice>> = [[Choice { end: start, moved: 0 }]]
+
   // For each item that has ended a chain, the anchor before it in that chain.
   var previous = List.filled(items.size, start)
 
@@ -92,7 +101,12 @@ pub fn keep_most(items: [Item], packing: Packing) -> List<Int> fails NoRoom {
 
     anchor = Anchor { index, number, kept: proof_only(ends[fitting - 1].kept + 1) }
     spec before = ends
-    previous[index] = ends[fitting - 1]
+    previous[index] = if has_moved {
+      link(anchor, item, fitting, edit choices, packing)
+    } else {
+      ends[fitting - 1]
+    }
+
     if item is :locked(_) {
       ends = [anchor]
     } else if fitting == ends.size {
@@ -109,7 +123,44 @@ pub fn keep_most(items: [Item], packing: Packing) -> List<Int> fails NoRoom {
     fail crowded(ends[0], items.size - 1, packing.rules.high, packing)
   }
 
-  pack_chain(ends[fitting - 1], previous, proof_only(items), packing)
+  end = if has_moved {
+    least_moved(choices[fitting - 1], items.size - 1, packing.rules.high, packing).end
+  } else {
+    ends[fitting - 1]
+  }
+
+  pack_chain(end, previous, proof_only(items), packing)
+}
+
+// Adds the item's anchor to the best of choices[fitting - 1], and returns the anchor before it.
+fn link(
+  anchor: Anchor,
+  item: Item,
+  fitting: Size,
+  edit choices: List<List<Choice>>,
+  packing: Packing,
+) -> Anchor {
+  best = least_moved(choices[fitting - 1], anchor.index, anchor.number, packing)
+  choice = Choice { end: anchor, moved: best.moved + Int(item is :moved(_)) }
+  if item is :locked(_) {
+    choices = [[choice]]
+  } else if fitting == choices.size {
+    choices.push([choice])
+  } else {
+    // The new chain leaves the most room, so another is only worth having if it keeps fewer.
+    edit others = choices[fitting]
+    others.truncate(others.partition_point(other => other.moved < choice.moved))
+    others.push(choice)
+  }
+
+  best.end
+}
+
+// Of the chains that let the item at `index` have a number no higher than `limit`, returns the one
+// that keeps the fewest moved items. The last always has room.
+fn least_moved(choices: [Choice], index: Size, limit: Int, packing: Packing) -> Choice {
+  others = choices[..choices.size - 1]
+  choices[others.partition_point(other => not other.end.leaves_room(index, limit, packing))]
 }
 
 // Counts the chains that let the item at `index` have a number no higher than `limit`.

@@ -15,8 +15,9 @@ import ./writing {
   is_parked, numbers_after, old_numbers, reach, stand_after,
 }
 
-// An entry of the list, with the number that it has now. A locked number never changes.
-pub type Item = new | numbered(Int) | locked(Int)
+// An entry of the list, with the number that it has now. A locked number never changes. A moved
+// item gives way to the others, unless that would change more items.
+pub type Item = new | numbered(Int) | moved(Int) | locked(Int)
 
 // The item's old number, or none if it's new.
 pub fn Item.number(self) -> Int? {
@@ -24,7 +25,7 @@ pub fn Item.number(self) -> Int? {
 
   match self {
     :new => none
-    :numbered(number) | :locked(number) => number
+    :numbered(number) | :moved(number) | :locked(number) => number
   }
 }
 
@@ -274,7 +275,7 @@ pub spec fn is_allowed(number: Int, rules: Rules) -> Bool {
 }
 
 pub spec fn has_number(item: Item, number: Int) -> Bool {
-  item is :numbered(own) | :locked(own) and own == number
+  item is :numbered(own) | :moved(own) | :locked(own) and own == number
 }
 
 // How many of the items from `from` up to `to` keep their old numbers.

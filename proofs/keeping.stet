@@ -130,7 +130,7 @@ proof fn skipping(ends: [Anchor], items: [Item], rules: Rules, index: Int) {
   require 0 <= index < items.size, are_ends(ends, items, rules, index)
   require match_every_rival(ends, items, rules, index)
 
-  spec can_stay = items[index] is :numbered(number) | :locked(number)
+  spec can_stay = items[index] is :numbered(number) | :moved(number) | :locked(number)
     and is_allowed(number, rules)
     and ends[0].packs(index, rules) <= number
 

@@ -3,7 +3,7 @@
 import renumber { Change, Item, Rules }
 
 pub fn old_number(item: Item) -> Int? {
-  if item is :numbered(number) | :locked(number) { number } else { none }
+  if item is :numbered(number) | :moved(number) | :locked(number) { number } else { none }
 }
 
 fn may_have(item: Item, number: Int, rules: Rules) -> Bool {

@@ -1,15 +1,7 @@
-import renumber { Item, NoParking, NoRoom, RepeatedNumber, Rules, Write, plan_writes }
+import renumber { Item, NoParking, NoRoom, RepeatedNumber, Rules, plan_writes }
+import ./described { described }
 
 fn numbered(numbers: [Int]) -> List<Item> { numbers.map(number => :numbered(number)) }
-
-fn described(writes: [Write]) -> Text {
-  lines = writes.map(write => {
-    from = if write.from is some(number) { "{number}" } else { "none" }
-    "{write.index}: {from} → {write.to}"
-  })
-
-  lines.join(", ")
-}
 
 // The writes, or else the refusal's message.
 fn answer(items: [Item], rules: Rules, spare: Int? = none) -> Text {
