@@ -4,15 +4,15 @@ import ./model
 import ./spreading_model
 
 fn expect_agreement(items: [Item], rules: Rules) {
-  fewest = model.fewest_changes(items, rules)
+  least = model.least_cost(items, rules)
   changes = renumber.plan(items, rules) catch stretch {
-    expect fewest is none
+    expect least is none
     expect_too_little_room(items, rules, stretch)
     expect_nothing_wrong_before(items[..stretch.last], rules)
     return
   }
 
-  expect changes.size == fewest
+  expect model.cost_of(items, changes) == least
   expect model.is_valid(items, rules, model.apply(items, changes))
   for at, change in changes {
     expect change.from == model.old_number(items[change.index]) and change.from != change.to
@@ -20,6 +20,16 @@ fn expect_agreement(items: [Item], rules: Rules) {
   }
 
   expect_plain_spreading(items, rules, changes)
+  if items.any(item => item is :moved(_)) { expect_giving_way(items, rules, changes) }
+}
+
+// The numbering is the one that passing the moved items as new gives, if that changes no more
+// items.
+fn expect_giving_way(items: [Item], rules: Rules, changes: [Change]) {
+  as_new = renumber.plan(model.moved_as_new(items), rules)
+  if as_new.size == changes.size {
+    expect model.apply(items, changes) == model.apply(items, as_new)
+  }
 }
 
 // Each run of changed items fills one gap.
@@ -90,6 +100,20 @@ test "every list of up to four items in a small range agrees with the model" {
   }
 }
 
+test "every list of up to four items with moved ones agrees with the model" {
+  var choices: List<Item> = [:new, :locked(3)]
+  for number in 1..=5 { choices.append([:numbered(number), :moved(number)]) }
+
+  step: Int? = each(none, 1)
+  rules = Rules { low: 1, high: 5, spacing: each(1, 2), reserved: each([], [2]), step }
+  for size in 1..=4 {
+    for code in 0..choices.size.pow(size) {
+      items = List.filled_by(size, at => choices[code / choices.size.pow(at) % choices.size])
+      if items.any(item => item is :moved(_)) { expect_agreement(items, rules) }
+    }
+  }
+}
+
 // Old numbers roughly rise, so that many can stay and they compete for room.
 fn random_request(edit rng: random.Rng, low: Int) -> (List<Item>, Rules) {
   width = 1 + rng.below(60)
@@ -119,6 +143,23 @@ test "random requests agree with the model, even at the ends of Int" (seed: u64)
   }
 }
 
+test "random requests with moved items agree with the model" (seed: u64) {
+  var rng = random.new(seed)
+  for low in [1, -30, Int.min_value(), Int.max_value() - 59] {
+    (numbered, rules) = random_request(edit rng, low)
+    items = model.with_some_moved(numbered, edit rng)
+    expect_agreement(items, rules)
+    expect_agreement(items, Rules { ..rules, step: rng.below(12) - 2 })
+  }
+}
+
+// With room to spare, many chains are equally long, and they keep different moved items.
+test "shuffled lists with moved items agree with the model" (seed: u64) {
+  var rng = random.new(seed), items = List.filled_by(14, at => Item.numbered(3 * at + 3))
+  for _ in 0..rng.below(12) { items.swap(rng.below(14), rng.below(14)) }
+  expect_agreement(model.with_some_moved(items, edit rng), Rules { low: 1, high: 50 })
+}
+
 type Outcome = changed(List<Size>) | refused(NoRoom)
 
 fn outcome(items: [Item], rules: Rules) -> Outcome {
@@ -129,9 +170,11 @@ fn outcome(items: [Item], rules: Rules) -> Outcome {
 test "the step never affects which items change, or a refusal" (seed: u64, any_step: Int) {
   var rng = random.new(seed)
   for low in [1, -30, Int.min_value(), Int.max_value() - 59] {
-    (items, rules) = random_request(edit rng, low)
-    for step in [any_step, Int.min_value(), 0, 1 + rng.below(12), Int.max_value()] {
-      expect outcome(items, Rules { ..rules, step }) == outcome(items, rules)
+    (numbered, rules) = random_request(edit rng, low)
+    for items in [numbered, model.with_some_moved(numbered, edit rng)] {
+      for step in [any_step, Int.min_value(), 0, 1 + rng.below(12), Int.max_value()] {
+        expect outcome(items, Rules { ..rules, step }) == outcome(items, rules)
+      }
     }
   }
 }

@@ -1,9 +1,24 @@
 // A slow, plain version of the spec, which calls nothing of the package's.
 
+import random
 import renumber { Change, Item, Rules }
 
 pub fn old_number(item: Item) -> Int? {
   if item is :numbered(number) | :moved(number) | :locked(number) { number } else { none }
+}
+
+pub fn moved_as_new(items: [Item]) -> List<Item> {
+  items.map(item => if item is :moved(_) { Item.new } else { item })
+}
+
+// Passes some of the numbered items as moved: none, a few, many or all.
+pub fn with_some_moved(items: [Item], edit rng: random.Rng) -> List<Item> {
+  share = rng.below(5)
+  items.map(item => if item is :numbered(number) and rng.below(4) < share {
+    Item.moved(number)
+  } else {
+    item
+  })
 }
 
 fn may_have(item: Item, number: Int, rules: Rules) -> Bool {
@@ -21,19 +36,32 @@ pub fn is_valid(items: [Item], rules: Rules, numbers: [Int]) -> Bool {
   true
 }
 
-// Tries every number for every item. Returns none if no numbering is valid.
-pub fn fewest_changes(items: [Item], rules: Rules) -> Int? {
-  if items.is_empty() { return 0 }
+// How many items change, and then how many of those weren't passed as moved. Less is better.
+pub type Cost = (Int, Int)
 
-  // Each number that the latest item can have, with the fewest changes that get there.
-  var ways = List<(Int, Int)>()
+pub fn cost_of(items: [Item], changes: [Change]) -> Cost {
+  (changes.size, changes.count(change => items[change.index] is not :moved(_)))
+}
+
+pub fn fewest_changes(items: [Item], rules: Rules) -> Int? {
+  least_cost(items, rules).map(cost => cost.0)
+}
+
+// Tries every number for every item. Returns none if no numbering is valid.
+pub fn least_cost(items: [Item], rules: Rules) -> Cost? {
+  if items.is_empty() { return (0, 0) }
+
+  // Each number that the latest item can have, with the least cost that gets there.
+  var ways = List<(Int, Cost)>()
   for index, item in items {
-    var next_ways = List<(Int, Int)>()
+    var next_ways = List<(Int, Cost)>()
     for number in rules.low..=rules.high {
       if not may_have(item, number, rules) { continue }
       earlier = ways.filter(way => i128(number) - way.0 >= rules.spacing).map(way => way.1)
-      changes = if index == 0 { 0 } else { earlier.min() else continue }
-      next_ways.push((number, changes + Int(old_number(item) != number)))
+      (all, unmoved) = if index == 0 { (0, 0) } else { earlier.min() else continue }
+      is_changed = old_number(item) != number
+      cost = (all + Int(is_changed), unmoved + Int(is_changed and item is not :moved(_)))
+      next_ways.push((number, cost))
     }
 
     ways = next_ways

@@ -29,19 +29,27 @@ fn expect_agreement(items: [Item], rules: Rules, spare: Int?) {
 // Makes the writes as a column with a unique index would, and asks again after each one.
 fn expect_no_harm(writes: [Write], items: [Item], rules: Rules, spare: Int?) {
   wanted = final_numbers(items, rules)
-  var now = copy items
+  var now = copy items, still_moved = copy items
   for write in writes {
     expect now[write.index] is not :locked(_) and model.old_number(now[write.index]) == write.from
     expect not now.any(item => model.old_number(item) == write.to)
     now[write.index] = :numbered(write.to)
+    expect_resuming(now, wanted, rules, spare)
 
-    changed = Set.of(renumber.plan_writes(now, rules, spare).map(again => again.index))
-    expect changed.size <= count_unfinished(now, wanted)
+    // An item that has been written may still be passed as moved.
+    was_moved = items[write.index] is :moved(_)
+    still_moved[write.index] = if was_moved { :moved(write.to) } else { :numbered(write.to) }
+    if still_moved != now { expect_resuming(still_moved, wanted, rules, spare) }
   }
 
   expect count_unfinished(now, wanted) == 0
   rings = writes_model.rings(items.map(model.old_number), wanted)
   expect writes.size == count_unfinished(items, wanted) + rings.size
+}
+
+fn expect_resuming(now: [Item], wanted: [Int], rules: Rules, spare: Int?) {
+  changed = Set.of(renumber.plan_writes(now, rules, spare).map(again => again.index))
+  expect changed.size <= count_unfinished(now, wanted)
 }
 
 fn count_unfinished(items: [Item], wanted: [Int]) -> Int {
@@ -96,12 +104,50 @@ test "crowded requests get the model's writes, even at the ends of Int" (seed: u
   }
 }
 
+test "moved items get the model's writes, and the same refusal as numbered ones" (seed: u64) {
+  var rng = random.new(seed)
+  for low in [1, -10, Int.min_value(), Int.max_value() - 23] {
+    (numbered, rules) = crowded_request(edit rng, low)
+    items = model.with_some_moved(numbered, edit rng)
+    for spare in [none, some(low + rng.below(24))] {
+      expect_agreement(items, rules, spare)
+      expect refusal(items, rules, spare) == refusal(numbered, rules, spare)
+    }
+  }
+}
+
+fn refusal(items: [Item], rules: Rules, spare: Int?) -> Outcome? {
+  actual = outcome(() => renumber.plan_writes(items, rules, spare))
+  if actual is :written(_) { none } else { actual }
+}
+
+test "passing the items of a short list as moved, one by one, never affects a refusal" {
+  var choices: List<Item> = [:new, :locked(2), :locked(3)]
+  for number in 0..=5 { choices.push(:numbered(number)) }
+
+  spare: Int? = each(none, 2)
+  rules = Rules { low: 1, high: 4, spacing: each(1, 2), reserved: each([], [2]) }
+  for size in 1..=4 {
+    for code in 0..choices.size.pow(size) {
+      items = List.filled_by(size, at => choices[code / choices.size.pow(at) % choices.size])
+      var moved = copy items
+      for index, item in items {
+        :numbered(number) = item else continue
+        moved[index] = :moved(number)
+        expect refusal(moved, rules, spare) == refusal(items, rules, spare)
+      }
+    }
+  }
+}
+
 test "moving any one of 40 items in the range 1 to 50 gets the model's writes" {
   from = each(0..40)
   for to in 0..40 {
     var items = List.filled_by(40, at => Item.numbered(at + 1))
     moved = items.remove(from)
     items.insert(to, moved)
+    expect_agreement(items, Rules { low: 1, high: 50 }, none)
+    items[to] = :moved(from + 1)
     expect_agreement(items, Rules { low: 1, high: 50 }, none)
   }
 }
