@@ -14,6 +14,7 @@ import ./writing {
   are_safe, can_park_on, count_unfinished, go_straight_or_park, has_no_repeats, is_first_repeat,
   is_parked, numbers_after, old_numbers, reach, stand_after,
 }
+import ./yielding
 
 // An entry of the list, with the number that it has now. A locked number never changes. A moved
 // item gives way to the others, unless that would change more items.
@@ -124,6 +125,17 @@ pub fn plan(items: [Item], rules: Rules) -> List<Change> fails NoRoom {
   claim terminates
 
   packing = Packing.new(rules)
+  if items.any(item => item is :moved(_)) {
+    changes_between(items, choose_numbers(yielding.give_way(items, packing), packing))
+  } else {
+    changes_between(items, choose_numbers(items, packing))
+  }
+}
+
+// Returns each item's final number.
+internal fn choose_numbers(items: [Item], packing: Packing) -> List<Int> fails NoRoom {
+  spec rules = packing.rules
+
   var numbers = keeping.keep_most(items, packing) catch stretch {
     proof keeping.nothing_is_valid(stretch, items, rules)
     fail stretch
@@ -136,7 +148,7 @@ pub fn plan(items: [Item], rules: Rules) -> List<Change> fails NoRoom {
   proof keeps_as_many(numbers, packed, items, items.size)
   proof placement.spreading_leaves_room(numbers, items, rules)
   proof placement.spreading_stays_near(numbers, items, rules)
-  changes_between(items, numbers)
+  numbers
 }
 
 // The step never affects whether a request is refused, or how many items change.

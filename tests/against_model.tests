@@ -30,6 +30,14 @@ fn expect_giving_way(items: [Item], rules: Rules, changes: [Change]) {
   if as_new.size == changes.size {
     expect model.apply(items, changes) == model.apply(items, as_new)
   }
+
+  // As new, a moved item may get its own number, which isn't a change. The step mustn't decide
+  // that.
+  real = renumber.plan(model.moved_as_new(items), Rules { ..rules, step: none })
+    .filter(change => model.old_number(items[change.index]) != change.to)
+  if real.size == changes.size {
+    expect changes.map(change => change.index) == real.map(change => change.index)
+  }
 }
 
 // Each run of changed items fills one gap.

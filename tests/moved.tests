@@ -72,6 +72,17 @@ test "a moved item that would get its own number has no change" {
   expect changes("10, moved 20, 30") == "" and writes("10, moved 20, 30") == ""
 }
 
+test "of two moved items that could stay, it's the one that would get its own number as new" {
+  expect changes("10, moved 20, moved 15, 40") == "2: 15 → 30"
+  expect changes("10, moved 35, moved 30, 40") == "1: 35 → 20"
+  expect changes("10, moved 20, moved 15") == "2: 15 → 30"
+}
+
+test "the step doesn't decide which moved item stays" {
+  expect changes("10, moved 30, moved 20", Rules { ..usual, step: 5 }) == "1: 30 → 15"
+  expect changes("10, moved 30, moved 20", Rules { ..usual, step: 20 }) == "1: 30 → 15"
+}
+
 test "moved items don't give way if that would change more items" {
   expect changes("10, moved 25, 30") == ""
   expect changes("10, 50, moved 20, moved 30, 60") == "1: 50 → 15"
