@@ -6,7 +6,7 @@ import tasks
 
 const size = 1_000_000
 
-// That's over ten times what the slowest case takes, and far too little for quadratic work.
+// That's about eight times what the slowest case takes, and far too little for quadratic work.
 const cpu_limit = 100s
 
 // Returns how many items changed, once it has checked that their numbers are valid.
@@ -86,4 +86,19 @@ fn main() {
   // Every item has to get past the whole block.
   block = Rules { low: 0, high: 11 * size, spacing: 7, reserved: List.filled_by(size, at => at) }
   _ = run("shuffled, one reserved block", shuffled, block)
+
+  all_moved = List.filled_by(size, at => Item.moved(10 * at))
+  expect_changes(0, "all moved, in order", all_moved, widest)
+  expect_changes(size - 1, "all moved, reversed", all_moved.reversed(), widest)
+
+  // The moved items are lower, so their chain leaves the most room at every length.
+  rivals =
+    List.filled_by(size, at => if at % 2 == 0 { Item.numbered(size + at) } else { Item.moved(at) })
+  expect_changes(size / 2, "a moved chain as long as the other", rivals, widest)
+
+  var mixed = List.filled_by(size, at => if at % 2 == 0 { tens[at] } else { all_moved[at] })
+  rng.shuffle(edit mixed)
+  _ = run("shuffled, half moved", mixed, widest)
+  among = Rules { low: 0, high: 10 * size, reserved: scattered }
+  _ = run("shuffled, half moved, scattered reservations", mixed, among)
 }

@@ -1,7 +1,7 @@
 // Asks the built package for a million writes at a time, makes them, and prints the times.
 
 import random
-import renumber { Item, Rules, Write }
+import renumber { Change, Item, Rules, Write }
 import tasks
 
 const size = 1_000_000
@@ -71,4 +71,22 @@ fn main() {
 
   widest = Rules { low: Int.min_value(), high: Int.max_value() }
   _ = run(size, "all new in the widest range", List.filled(size, Item.new), widest)
+
+  // The list is moved 20, 10, moved 40, 30 and so on.
+  pairs = List.filled_by(size, at => if at % 2 == 0 {
+    Item.moved(10 * at + 20)
+  } else {
+    Item.numbered(10 * at)
+  })
+
+  tens = Rules { low: 1, high: 10 * size }
+  _ = run(size / 2, "every other item moved", pairs, tens)
+  changes = renumber.plan(pairs, tens)
+  if changes.size != size / 2
+      or changes.any(change => pairs[change.index] is not :moved(_))
+      or changes[0] != (Change { index: 0, from: 20, to: 5 })
+      or changes[1] != (Change { index: 2, from: 40, to: 20 })
+      or changes.last() != (Change { index: 999_998, from: 10_000_000, to: 9_999_980 }) {
+    panic("the moved items got the wrong changes")
+  }
 }
