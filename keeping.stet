@@ -82,6 +82,7 @@ pub fn keep_most(items: [Item], packing: Packing) -> List<Int> fails NoRoom {
     invariant are_linked(ends, previous, items, rules, index)
     invariant are_linked(previous, previous, items, rules, index)
     invariant is_fixed(ends[0], items, rules)
+    invariant if has_moved { are_choices(choices, ends, previous, items, rules, index) }
 
     // This is why the result is the best: no valid numbering ever gets ahead of these chains.
     invariant match_every_rival(ends, items, rules, index)
@@ -140,6 +141,9 @@ fn link(
   edit choices: List<List<Choice>>,
   packing: Packing,
 ) -> Anchor {
+  proved require 0 < fitting <= choices.size,
+    can_choose(choices[fitting - 1], anchor.index, anchor.number, packing.rules)
+
   best = least_moved(choices[fitting - 1], anchor.index, anchor.number, packing)
   choice = Choice { end: anchor, moved: best.moved + Int(item is :moved(_)) }
   if item is :locked(_) {
@@ -159,6 +163,9 @@ fn link(
 // Of the chains that let the item at `index` have a number no higher than `limit`, returns the one
 // that keeps the fewest moved items. The last always has room.
 fn least_moved(choices: [Choice], index: Size, limit: Int, packing: Packing) -> Choice {
+  proved require can_choose(choices, index, limit, packing.rules)
+  claim choices.has(result), result.end.packs(index, packing.rules) <= limit
+
   others = choices[..choices.size - 1]
   choices[others.partition_point(other => not other.end.leaves_room(index, limit, packing))]
 }

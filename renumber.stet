@@ -125,16 +125,35 @@ pub fn plan(items: [Item], rules: Rules) -> List<Change> fails NoRoom {
   claim terminates
 
   packing = Packing.new(rules)
-  if items.any(item => item is :moved(_)) {
-    changes_between(items, choose_numbers(yielding.give_way(items, packing), packing))
+  numbers = if items.any(item => item is :moved(_)) {
+    yielding.give_way(items, packing) catch stretch {
+      proof keeping.nothing_is_valid(stretch, items, rules)
+      fail stretch
+    }
   } else {
-    changes_between(items, choose_numbers(items, packing))
+    choose_numbers(items, packing)
   }
+
+  proof placement.spreading_leaves_room(numbers, items, rules)
+  proof placement.spreading_stays_near(numbers, items, rules)
+  changes_between(items, numbers)
 }
 
 // Returns each item's final number.
 internal fn choose_numbers(items: [Item], packing: Packing) -> List<Int> fails NoRoom {
   spec rules = packing.rules
+
+  claim if succeeds {
+    is_best(result, items, rules) and are_well_spread(result, items, rules)
+  }
+
+  claim if fails {
+    every rival: [Int] { not is_valid(rival, items, rules) }
+  }
+
+  claim if fails stretch { has_too_little_room(stretch, items, rules) }
+  claim if fails stretch { stops_at_locks(stretch, items) }
+  claim if fails stretch { has_true_cause(stretch, items, rules) }
 
   var numbers = keeping.keep_most(items, packing) catch stretch {
     proof keeping.nothing_is_valid(stretch, items, rules)
@@ -146,8 +165,6 @@ internal fn choose_numbers(items: [Item], packing: Packing) -> List<Int> fails N
 
   // Spreading loses no old number, and can't land on one, or it would keep more than the most.
   proof keeps_as_many(numbers, packed, items, items.size)
-  proof placement.spreading_leaves_room(numbers, items, rules)
-  proof placement.spreading_stays_near(numbers, items, rules)
   numbers
 }
 
@@ -155,6 +172,38 @@ internal fn choose_numbers(items: [Item], packing: Packing) -> List<Int> fails N
 pub proof fn step_costs_nothing(items: [Item], rules: Rules, step: Int?) {
   claim (plan(items, rules).size catch _ { -1 })
     == (plan(items, Rules { ..rules, step }).size catch _ { -1 })
+}
+
+// The numbering is the one that passing each moved item as new gives, if that takes no more
+// changes.
+pub proof fn moved_items_give_way(items: [Item], renewed: [Item], rules: Rules) {
+  require renewed.size == items.size
+  require every index, item in items {
+    renewed[index] == if item is :moved(_) { Item.new } else { item }
+  }
+
+  require plan(renewed, rules).size <= plan(items, rules).size
+
+  claim applied(plan(items, rules), items) == applied(plan(renewed, rules), renewed)
+
+  prove renewed == items.map(yielding.as_new)
+}
+
+// Passing numbered items as moved never affects whether a request is refused, or what the refusal
+// says.
+pub proof fn moving_keeps_the_refusal(items: [Item], numbered: [Item], rules: Rules) {
+  require numbered.size == items.size
+  require every index, item in items {
+    numbered[index] == if item is :moved(number) { Item.numbered(number) } else { item }
+  }
+
+  claim if plan(numbered, rules) fails stretch {
+    plan(items, rules) fails same and same == stretch
+  } else {
+    plan(items, rules) succeeds
+  }
+
+  prove numbered == items.map(yielding.as_numbered)
 }
 
 // One step toward the final numbers. Its `from` is the number that the item has at that moment.
@@ -279,6 +328,15 @@ pub spec fn follow_rules(numbers: [Int], rules: Rules) -> Bool {
 pub spec fn is_valid(numbers: [Int], items: [Item], rules: Rules) -> Bool {
   numbers.size == items.size and follow_rules(numbers, rules) and every index, item in items {
     if item is :locked(number) { numbers[index] == number }
+  }
+}
+
+// The numbers are valid, and no valid ones change fewer items.
+pub spec fn is_best(numbers: [Int], items: [Item], rules: Rules) -> Bool {
+  is_valid(numbers, items, rules) and every rival: [Int] {
+    if is_valid(rival, items, rules) {
+      kept_among(rival, items, 0, items.size) <= kept_among(numbers, items, 0, items.size)
+    }
   }
 }
 

@@ -68,6 +68,31 @@ spec fn are_ends(ends: [Anchor], items: [Item], rules: Rules, done: Int) -> Bool
     and has_no_locks(items, ends[0].first_after(), done)
 }
 
+// Each choice could stand in for the one of `ends` whose chain is as long, apart from its room.
+spec fn are_choices(
+  choices: [List<Choice>],
+  ends: [Anchor],
+  previous: [Anchor],
+  items: [Item],
+  rules: Rules,
+  done: Int,
+) -> Bool {
+  choices.size == ends.size and every k, level in choices {
+    level.size > 0 and level[level.size - 1].end == ends[k] and every choice in level {
+      choice.end.kept == ends[k].kept
+        and choice.moved <= choice.end.first_after()
+        and ends[0].first_after() <= choice.end.first_after() <= done
+        and is_linked(choice.end, previous, items, rules)
+    }
+  }
+}
+
+spec fn can_choose(choices: [Choice], index: Int, limit: Int, rules: Rules) -> Bool {
+  choices.size > 0
+    and choices[choices.size - 1].end.packs(index, rules) <= limit
+    and every choice in choices { choice.end.index <= index }
+}
+
 spec fn is_fitting_count(count: Int, ends: [Anchor], index: Int, limit: Int, rules: Rules) -> Bool {
   0 <= count <= ends.size
     and every k, end in ends { (k < count) == (end.packs(index, rules) <= limit) }
