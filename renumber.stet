@@ -3,7 +3,7 @@
 
 pub module
 
-part proofs/renumber, proofs/resuming
+part proofs/crowding, proofs/renumber, proofs/resuming
 
 import ./keeping
 import ./ordering
@@ -12,7 +12,7 @@ import ./placement { are_well_spread, leave_room_to_insert, stay_near_at_ends }
 import ./spreading
 import ./writing {
   are_safe, can_park_on, count_unfinished, go_straight_or_park, has_no_repeats, is_first_repeat,
-  is_parked, numbers_after, old_numbers, reach, stand_after,
+  is_parked, numbers_after, old_numbers, reach, stand_after, is_free, times_written,
 }
 import ./yielding
 
@@ -192,10 +192,7 @@ pub proof fn moved_items_give_way(items: [Item], renewed: [Item], rules: Rules) 
 // Passing numbered items as moved never affects whether a request is refused, or what the refusal
 // says.
 pub proof fn moving_keeps_the_refusal(items: [Item], numbered: [Item], rules: Rules) {
-  require numbered.size == items.size
-  require every index, item in items {
-    numbered[index] == if item is :moved(number) { Item.numbered(number) } else { item }
-  }
+  require are_moved_as_numbered(numbered, items)
 
   claim if plan(numbered, rules) fails stretch {
     plan(items, rules) fails same and same == stretch
@@ -293,6 +290,43 @@ pub proof fn writes_can_be_resumed(
   }
 }
 
+// Nor does it affect whether writes are refused, or why.
+pub proof fn moving_keeps_the_refusal_of_writes(
+  items: [Item],
+  numbered: [Item],
+  rules: Rules,
+  spare: Int?,
+) {
+  require are_moved_as_numbered(numbered, items)
+
+  claim if plan_writes(numbered, rules, spare) fails NoRoom(stretch) {
+    plan_writes(items, rules, spare) fails NoRoom(same) and same == stretch
+  } else if plan_writes(numbered, rules, spare) fails RepeatedNumber(repeat) {
+    plan_writes(items, rules, spare) fails RepeatedNumber(same) and same == repeat
+  } else if plan_writes(numbered, rules, spare) fails NoParking(_) {
+    plan_writes(items, rules, spare) fails NoParking(_)
+  } else {
+    plan_writes(items, rules, spare) succeeds
+  }
+
+  spec from = old_numbers(items)
+  moving_keeps_the_refusal(items, numbered, rules)
+  prove from == old_numbers(numbered)
+  if plan(items, rules) returns ours
+      and plan(numbered, rules) returns theirs
+      and every number: Int { not can_park_on(number, from, rules, spare) } {
+    spec to = applied(ours, items)
+    full_range_has_one_numbering(to, applied(theirs, numbered), from, rules, spare)
+    if plan_writes(items, rules, spare) returns writes {
+      nothing_parks(writes, from, to, rules, spare)
+    }
+
+    if plan_writes(numbered, rules, spare) returns writes {
+      nothing_parks(writes, from, to, rules, spare)
+    }
+  }
+}
+
 fn changes_between(items: [Item], numbers: [Int]) -> List<Change> {
   require numbers.size == items.size
   claim applied(result, items) == numbers, are_real(result, items)
@@ -328,6 +362,13 @@ pub spec fn follow_rules(numbers: [Int], rules: Rules) -> Bool {
 pub spec fn is_valid(numbers: [Int], items: [Item], rules: Rules) -> Bool {
   numbers.size == items.size and follow_rules(numbers, rules) and every index, item in items {
     if item is :locked(number) { numbers[index] == number }
+  }
+}
+
+// The lists are the same, except that each moved item is a numbered one in the first.
+pub spec fn are_moved_as_numbered(numbered: [Item], items: [Item]) -> Bool {
+  numbered.size == items.size and every index, item in items {
+    numbered[index] == if item is :moved(number) { Item.numbered(number) } else { item }
   }
 }
 

@@ -1,0 +1,72 @@
+// Why being moved never decides whether a ring has nowhere to park.
+//
+// With nowhere to park, every number that the rules allow is in use. Then only one numbering is
+// valid, so the rings are the same whichever items are moved.
+
+part of renumber
+
+proof fn full_range_is_covered(to: [Int], from: [Int?], rules: Rules, spare: Int?) {
+  require follow_rules(to, rules), to.size == from.size
+  require every number: Int { not can_park_on(number, from, rules, spare) }
+  claim every number: Int {
+    if is_allowed(number, rules) { to.has(number) }
+  }
+
+  spec held = from.map(number => number else 0)
+  numbers_rise(to, rules)
+  prove every number: Int {
+    if is_allowed(number, rules) { held.has(number) }
+  } by {
+    prove not can_park_on(number, from, rules, spare)
+  }
+
+  pigeonhole(to, number => number, held)
+}
+
+proof fn full_range_has_one_numbering(
+  one: [Int],
+  other: [Int],
+  from: [Int?],
+  rules: Rules,
+  spare: Int?,
+) {
+  require follow_rules(one, rules),
+    follow_rules(other, rules),
+    one.size == from.size,
+    other.size == from.size
+  require every number: Int { not can_park_on(number, from, rules, spare) }
+  claim one == other
+
+  full_range_is_covered(one, from, rules, spare)
+  full_range_is_covered(other, from, rules, spare)
+  numbers_rise(one, rules)
+  numbers_rise(other, rules)
+  prove every number in one { other.has(number) } by { prove is_allowed(number, rules) }
+  prove every number in other { one.has(number) } by { prove is_allowed(number, rules) }
+  same_members_sorted(one, other, (a, b) => a < b)
+}
+
+// A safe write is never to the number that its item has.
+proof fn straight_writes_go_once(index: Int, writes: [Write], done: Int, from: [Int?], to: [Int]) {
+  require are_safe(writes, from),
+    from.size == to.size,
+    0 <= index < to.size,
+    0 <= done <= writes.size
+  require every write in writes { to.get(write.index) == write.to }
+  claim times_written(index, writes[..done])
+    <= Int(numbers_after(writes[..done], from)[index] == to[index] and from[index] != to[index])
+  claim numbers_after(writes[..done], from)[index] == to[index]
+    or numbers_after(writes[..done], from)[index] == from[index] and from[index] != to[index]
+
+  if done > 0 { straight_writes_go_once(index, writes, done - 1, from, to) }
+}
+
+proof fn nothing_parks(writes: [Write], from: [Int?], to: [Int], rules: Rules, spare: Int?) {
+  require are_safe(writes, from),
+    reach(writes, from, to),
+    go_straight_or_park(writes, from, to, rules, spare)
+  require every number: Int { not can_park_on(number, from, rules, spare) }
+  claim every index in 0..to.size { not is_parked(index, from, to) } by {
+    straight_writes_go_once(index, writes, writes.size, from, to)
+  }
+}
