@@ -9,7 +9,7 @@ import local/renumber { Item, Rules }
 
 fn main() {
   // Number 60 has been moved up the list, and there's a new item before the locked 50.
-  items: List<Item> = [:locked(10), :numbered(60), :numbered(20), :numbered(30), :new, :locked(50)]
+  items: List<Item> = [:locked(10), :moved(60), :numbered(20), :numbered(30), :new, :locked(50)]
   rules = Rules { low: 1, high: 99, spacing: 2, reserved: [13] }
 
   changes = renumber.plan(items, rules) catch stretch {
@@ -30,7 +30,7 @@ With `spacing: 10`, it prints `no room for items 0 to 5: the numbers from 10 to 
 | Name | What it is |
 |-|-|
 | `plan(items, rules)` | Returns a list of `Change` in the order of the items, or fails with `NoRoom`. |
-| `Item` | `:new`, `:numbered(n)` or `:locked(n)`. Old numbers may be repeated, out of order or out of range. |
+| `Item` | `:new`, `:numbered(n)`, `:moved(n)` or `:locked(n)`. Old numbers may be repeated, out of order or out of range. |
 | `Rules` | `low` and `high` are the range, both included, and can be any Ints. `spacing` is the least difference between neighbors. It's 1 by default and can't be less, so check one from outside with `renumber.Spacing.of(n)`. `reserved` lists the numbers that no item may end up with, even one that has it now. `step` is about how far apart changed items go at an end of the list. It can be any Int, and is ten times the spacing by default. One below the spacing counts as the spacing. |
 | `Change` | The item at `index`, counted from 0, goes `from` its old number (none if it's new) `to` another. |
 | `NoRoom` | The `needed()` items from index `first` to `last` have to fit in the numbers from `low` to `high`, where there's `room` for fewer. Locked items at its ends are counted. `cause` is `:too_many_items`, `:locks_out_of_order`, `:lock_out_of_range` or `:lock_reserved`. |
@@ -39,7 +39,22 @@ With `spacing: 10`, it prints `no room for items 0 to 5: the numbers from 10 to 
 
 **Give a sort column a large step.** If its range is wide, a step such as 1,000 leaves room for later insertions. With a spacing of 1 and no step, appended items are only about 10 apart, however wide the range is.
 
-**If you know which item was moved, pass it as `:new`,** so that it's the one to change. Among numberings that change equally few items, none is promised, though the same request always gets the same answer. In 10, 30, 20, 40, either 30 or 20 could be the one that moved.
+**If you know which item was moved, pass it as `:moved(n)`,** with its old number, so that it's the one to change. In 10, 30, 20, 40, either 30 or 20 could be the one that moved, and neither is promised, though the same request always gets the same answer. Don't pass it as `:new`, which hides a number that's still in use from the writes.
+
+## Moved items
+A list may have any number of moved items. They give way to the others: the list ends in the numbering that you'd get by passing each of them as new. In every other way, a moved item has an old number. Its change and its first write are from that number, which is in use until then. So it can be in a ring, be parked, or be refused as a repeat.
+
+**Giving way never costs an extra change.** If passing them as new would change more items than necessary, you get the fewest changes instead, and as few as possible of those are to items that you didn't move.
+
+| In the range 1 to 999 | What changes |
+|-|-|
+| 10, 30, moved 20, 40 | 20 becomes 35 |
+| 10, moved 30, 20, 40 | 30 becomes 15 |
+| 10, moved 25, 30 | Nothing, since the list is valid |
+| 10, 50, moved 20, moved 30, 60 | 50 becomes 15, since that's one change and not two |
+| 10, 30, moved 20, moved 45, 60 | 20 becomes 40, and 45 stays |
+
+A moved item that keeps its number is a neighbor like any other, even if it would have got that number as a new one. So in moved 300, new, the new item gets 310, where two new items would get 300 and 700. Which items keep their numbers is always settled as if you'd given no step.
 
 ## One write at a time
 A column with a unique index, a lighting desk and a shelf all refuse a number that's in use. `plan_writes` reaches the same numbering as `plan`, by writes that are safe if you make them in order. The numbers needn't rise or keep their spacing until the last is made.
@@ -49,7 +64,7 @@ import local/renumber { Item, Rules }
 
 fn main() {
   // The first item has been moved to the end, and every number in the range is in use.
-  items: List<Item> = [:numbered(2), :numbered(3), :numbered(4), :numbered(1)]
+  items: List<Item> = [:numbered(2), :numbered(3), :numbered(4), :moved(1)]
 
   writes = renumber.plan_writes(items, Rules { low: 1, high: 4 }, spare: 0) catch refusal {
     Console.print("{refusal}")
@@ -124,7 +139,7 @@ The start of the list is the mirror of that. A list in which no item keeps its n
 | 10, 20, 30, new, with 31 to 99 reserved | 110 |
 
 ## Speed
-A million items took 0.02 to 0.3 seconds with nothing reserved. The slowest case measured, a million shuffled items among a million scattered reserved numbers, took 6 to 8 seconds. The width of the range matters little. test/large.stet has these cases.
+A million items took 0.02 to 0.3 seconds with nothing reserved. The slowest case measured, a million shuffled items among a million scattered reserved numbers, took 6 to 8 seconds. The width of the range matters little. A list with moved items is searched three times, so those times became 0.1 to 0.5 seconds, and 13 seconds. test/large.stet has these cases.
 
 `plan_writes` adds a little to that. A million items in one ring, half a million rings or one long shift took 0.1 to 0.6 seconds in all, and 2 seconds among a million reserved numbers. test/large_writes.stet has those.
 
@@ -139,28 +154,32 @@ These hold for every call of `plan`, and are claimed in renumber.stet.
 - Wherever a gap's even step is at least four spacings, there's still a valid number for one more item on either side of each item that changed. At an end of the list, that's about the shortened gap, so it takes a `step` of at least four spacings. In a tighter gap, a round number may take that room.
 - With nothing reserved, n changed items at an end of the list are all less than n + 1 steps from the item next to them that keeps its number.
 - The step never affects whether a request is refused, or how many items change.
+- If passing each moved item as new would give no more changes, the list ends in exactly that numbering.
+- A list with moved items is refused exactly when it would be with them passed as numbered, and gets the same refusal.
 - `plan` always ends, and never panics, short of running out of memory.
 
-The proofs stop at what `plan` returns, so applying its changes is up to you. They don't say which items stay when several choices change equally few.
+The proofs stop at what `plan` returns, so applying its changes is up to you. Apart from that rule for moved items, they don't say which items stay when several choices change equally few.
 
 These are only tested:
 - A refusal's `needed()` and message, and which stretch is named when several are short of room.
 - The step never affects which items change, or what a refusal says.
+- Which items change when a moved one keeps its number: as few as possible that you didn't move, and the same ones as if you'd passed the moved items as new with no step, if that really changes no more.
 - With nothing reserved, new numbers are at least half an even step from their neighbors even when no round grid fits.
 
 The tests also compare `plan` with two slow versions: one tries every number for every item, and the other spreads items by listing every number in a gap. Speed isn't proved, but test/large.stet fails if a list of a million takes 100 seconds. That `spacing` is at least 1 is checked when the `Rules` are made.
 
 ### Of the writes
 These hold for every call of `plan_writes`. They're claimed in renumber.stet, and writing.stet has the exact words.
-- Each write takes an item from the number that it has at that moment to one that no item has, and no locked item is written.
+- Each write takes an item from the number that it has at that moment to one that no item has, even a moved one, and no locked item is written.
 - The writes end in the numbering that `plan` gives. The item that moves farthest in each ring, or the earliest of several, is written twice. Every other changed item is written once, and no other item at all.
 - Each write is to its item's final number, or to the parking number as it's described above.
 - If you stop after any write, and ask again with the numbers as they stand and the same locks, rules and spare, you aren't refused, and no more items change than were still unfinished.
 - Whatever `plan` refuses gets the same refusal. Any other list is refused as a repeat exactly when two items have the same old number, and the earliest repeat is named. The only other refusal names an item that has to be parked, when there's no parking number.
+- A list with moved items is refused exactly when it would be with them passed as numbered, for the same reason, and with the same stretch or repeat named.
 - `plan_writes` always ends, and never panics, short of running out of memory.
 
 These are only tested, against the examples and a slow version that searches the whole list for each write:
 - The order of the writes, beyond its being safe.
-- Which ring's item is named, when several have nowhere to park.
+- Which ring's item is named, when several have nowhere to park, and that passing items as moved doesn't affect that.
 
 The refusals' messages are tested by examples, and test/large_writes.stet fails if a million items take 60 seconds.

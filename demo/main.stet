@@ -21,7 +21,7 @@ fn print_changes(cues: [Cue], rules: Rules) {
 fn main() {
   cues = [
     Cue { name: "House out", label: :locked(10) },
-    Cue { name: "Storm", label: :numbered(60) },
+    Cue { name: "Storm", label: :moved(60) },
     Cue { name: "Sunrise", label: :numbered(20) },
     Cue { name: "Doorway", label: :numbered(30) },
     Cue { name: "Lantern", label: :new },
