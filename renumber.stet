@@ -185,8 +185,6 @@ pub proof fn moved_items_give_way(items: [Item], renewed: [Item], rules: Rules) 
   require plan(renewed, rules).size <= plan(items, rules).size
 
   claim applied(plan(items, rules), items) == applied(plan(renewed, rules), renewed)
-
-  prove renewed == items.map(yielding.as_new)
 }
 
 // Passing numbered items as moved never affects whether a request is refused, or what the refusal

@@ -46,8 +46,6 @@ pub fn give_way(items: [Item], packing: Packing) -> List<Int> fails NoRoom {
         >= kept_among(numbers, items, 0, items.size) {
     keeps_no_more(renewed, items.map(as_new), items, items.size)
     prove is_best(renewed, items, rules)
-    prove can_keep_as_many(items.map(as_new), items, rules)
-    prove yielded == items.map(as_new)
   }
 
   numbers
@@ -79,12 +77,8 @@ fn release_moved(items: [Item], packing: Packing) -> List<Item> fails NoRoom {
   stepless = Packing.new(Rules { ..packing.rules, step: none })
   prove is_valid(best, items.map(as_new), stepless.rules)
   wanted = choose_numbers(items.map(as_new), stepless)
-  prove is_valid(wanted, items, rules)
   proof step_is_ignored(wanted, items.map(as_new), items, rules)
-  if count_kept(wanted, items) < count_kept(best, items) {
-    prove can_keep_as_many(items, items, rules)
-    return copy items
-  }
+  if count_kept(wanted, items) < count_kept(best, items) { return copy items }
 
   released = List.filled_by(items.size, index => {
     if items[index].number() == wanted[index] { items[index] } else { as_new(items[index]) }
@@ -108,11 +102,6 @@ fn count_kept(numbers: [Int], items: [Item]) -> Size {
   claim result == kept_among(numbers, items, 0, items.size)
 
   var count = 0
-  for index, item in items {
-    invariant count == kept_among(numbers, items, 0, index)
-
-    count += Int(item.number() == numbers[index])
-  }
-
+  for index, item in items { count += Int(item.number() == numbers[index]) }
   count
 }

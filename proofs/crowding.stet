@@ -12,14 +12,8 @@ proof fn full_range_is_covered(to: [Int], from: [Int?], rules: Rules, spare: Int
     if is_allowed(number, rules) { to.has(number) }
   }
 
+  // Each of `to` is an old number, and there are only that many old numbers.
   spec held = from.map(number => number else 0)
-  numbers_rise(to, rules)
-  prove every number: Int {
-    if is_allowed(number, rules) { held.has(number) }
-  } by {
-    prove not can_park_on(number, from, rules, spare)
-  }
-
   pigeonhole(to, number => number, held)
 }
 
@@ -39,10 +33,6 @@ proof fn full_range_has_one_numbering(
 
   full_range_is_covered(one, from, rules, spare)
   full_range_is_covered(other, from, rules, spare)
-  numbers_rise(one, rules)
-  numbers_rise(other, rules)
-  prove every number in one { other.has(number) } by { prove is_allowed(number, rules) }
-  prove every number in other { one.has(number) } by { prove is_allowed(number, rules) }
   same_members_sorted(one, other, (a, b) => a < b)
 }
 

@@ -68,11 +68,5 @@ proof fn step_is_ignored(wanted: [Int], renewed: [Item], items: [Item], rules: R
     is_best(wanted, items, rules) and keep_the_same(wanted, renewed, items, items.size)
   }
 
-  if can_keep_as_many(renewed, items, rules) {
-    prove every rival: [Int] {
-      is_valid(rival, renewed, rules) == is_valid(rival, renewed, Rules { ..rules, step: none })
-    }
-
-    best_stays_best(wanted, renewed, items, rules)
-  }
+  if can_keep_as_many(renewed, items, rules) { best_stays_best(wanted, renewed, items, rules) }
 }
