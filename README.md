@@ -149,21 +149,23 @@ These hold for every call of `plan`, and are claimed in renumber.stet.
 - A locked number never changes.
 - No valid numbering changes fewer items.
 - Every new item gets a number, no item is changed twice, and no change leaves a number as it was.
-- A request is refused only if no valid numbering exists. The stretch that's named ends at locks or at the ends of the list and range, and never reaches past a lock. Its `room` is exactly how many items it can hold, which is too few. Its `cause` blames a lock exactly when one at the stretch's ends is reserved, out of range or out of order.
-- The new numbers in every gap are the ones that the three steps above give: on the roundest grid that fits, and as near their even positions as it allows. At an end of the list, that's in the gap as it's been shortened. placement.stet has the exact words.
-- Wherever a gap's even step is at least four spacings, there's still a valid number for one more item on either side of each item that changed. At an end of the list, that's about the shortened gap, so it takes a `step` of at least four spacings. In a tighter gap, a round number may take that room.
+- A request is refused only if no valid numbering exists.
+- The stretch that a refusal names ends at locks or at the ends of the list and range, and never reaches past a lock. Its `room` is exactly how many items it can hold, which is too few. Its `cause` blames a lock exactly when one at the stretch's ends is reserved, out of range or out of order.
+- New numbers are exactly the ones that [How new numbers are chosen](#how-new-numbers-are-chosen) describes, at the ends of the list too. placement.stet has the exact words.
+- Wherever a gap's even step is at least four spacings, there's still room for one more item on either side of each item that changed. At an end of the list, your `step` has to be at least four spacings too. In a tighter gap, a round number may take that room.
 - With nothing reserved, n changed items at an end of the list are all less than n + 1 steps from the item next to them that keeps its number.
 - The step never affects whether a request is refused, or how many items change.
-- If passing each moved item as new would give no more changes, the list ends in exactly that numbering.
+- Moved items give way whenever all of them can change without costing an extra change. The list then ends in exactly the numbering that passing them as new gives.
 - A list with moved items is refused exactly when it would be with them passed as numbered, and gets the same refusal.
 - `plan` always ends, and never panics, short of running out of memory.
 
-The proofs stop at what `plan` returns, so applying its changes is up to you. Apart from that rule for moved items, they don't say which items stay when several choices change equally few.
+The proofs stop at what `plan` returns, so applying its changes is up to you. When several choices change equally few items, they don't say which is taken, unless all the moved items give way.
 
 These are only tested:
 - A refusal's `needed()` and message, and which stretch is named when several are short of room.
 - The step never affects which items change, or what a refusal says.
-- Which items change when a moved one keeps its number: as few as possible that you didn't move, and the same ones as if you'd passed the moved items as new with no step, if that really changes no more.
+- When a moved item keeps its number, as few as possible of the changes are to items that you didn't move.
+- A moved item may get its own number back when it's passed as new with no step. If that numbering has the fewest changes, passing it as moved changes the same items. Their new numbers can differ, as in [moved 300, new](#moved-items).
 - With nothing reserved, new numbers are at least half an even step from their neighbors even when no round grid fits.
 
 The tests also compare `plan` with two slow versions: one tries every number for every item, and the other spreads items by listing every number in a gap. Speed isn't proved, but test/large.stet fails if a list of a million takes 100 seconds. That `spacing` is at least 1 is checked when the `Rules` are made.
@@ -173,7 +175,7 @@ These hold for every call of `plan_writes`. They're claimed in renumber.stet, an
 - Each write takes an item from the number that it has at that moment to one that no item has, even a moved one, and no locked item is written.
 - The writes end in the numbering that `plan` gives. The item that moves farthest in each ring, or the earliest of several, is written twice. Every other changed item is written once, and no other item at all.
 - Each write is to its item's final number, or to the parking number as it's described above.
-- If you stop after any write, and ask again with the numbers as they stand and the same locks, rules and spare, you aren't refused, and no more items change than were still unfinished.
+- If you stop after any write, and ask again with the numbers as they stand and the same locks, rules and spare, you aren't refused, and no more items change than were still unfinished. They needn't be the same items, so more may be renumbered in all than if you'd carried on.
 - Whatever `plan` refuses gets the same refusal. Any other list is refused as a repeat exactly when two items have the same old number, and the earliest repeat is named. The only other refusal names an item that has to be parked, when there's no parking number.
 - A list with moved items is refused exactly when it would be with them passed as numbered, for the same reason, and with the same stretch or repeat named.
 - `plan_writes` always ends, and never panics, short of running out of memory.
