@@ -70,6 +70,35 @@ test "a ring with nowhere to park is refused" {
   expect answer(items, rules) == "item 3 has nowhere to park, so a spare number is needed"
 }
 
+test "a ring with nowhere to park names the item that has my spare, even the one to be parked" {
+  items = numbered([2, 3]) + [each(Item.moved(1), Item.numbered(1))]
+  rules = Rules { low: 1, high: 3 }
+  expect answer(items, rules, spare: 2)
+    == "item 2 has nowhere to park, since item 0 has the spare number, 2"
+  expect answer(items, rules, spare: 1)
+    == "item 2 has nowhere to park, since item 2 has the spare number, 1"
+}
+
+test "the item that has my spare may be locked, or in another ring" {
+  expect answer([:numbered(2), :numbered(1), :locked(3)], Rules { low: 1, high: 3 }, spare: 3)
+    == "item 0 has nowhere to park, since item 2 has the spare number, 3"
+  expect answer(numbered([2, 1, 5, 4]), Rules { low: 1, high: 5, reserved: [3] }, spare: 4)
+    == "item 0 has nowhere to park, since item 3 has the spare number, 4"
+}
+
+test "I'm told that a spare is needed if I gave none, and a free one is then enough" {
+  (items, rules) = (numbered([2, 3]) + [Item.moved(1)], Rules { low: 1, high: 3 })
+  expect answer(items, rules) == "item 2 has nowhere to park, so a spare number is needed"
+  expect answer(items, rules, spare: 0) == "2: 1 → 0, 0: 2 → 1, 1: 3 → 2, 2: 0 → 3"
+}
+
+test "a spare that's in use is no reason to refuse, if there's a parking number or no ring" {
+  rules = Rules { low: 1, high: 3 }
+  expect answer(numbered([2, 1, 9]), rules, spare: 9) == "0: 2 → 3, 1: 1 → 2, 0: 3 → 1, 2: 9 → 3"
+  expect plan_writes(numbered([1, 2, 3]), rules, spare: 2) == []
+  expect answer(numbered([2, 1, 2]), rules, spare: 2) == "item 2 repeats item 0's number, 2"
+}
+
 test "of several rings with nowhere to park, the one with the earliest item is named" {
   // The first ring is items 0, 3 and 4. Item 4 moves farthest, and comes after the other ring.
   items = numbered([4, 3, 2, 5, 1])
