@@ -11,8 +11,9 @@ import ./packing { Packing }
 import ./placement { are_well_spread, leave_room_to_insert, stay_near_at_ends }
 import ./spreading
 import ./writing {
-  are_safe, can_park_on, count_unfinished, go_straight_or_park, has_no_repeats, is_first_repeat,
-  is_parked, numbers_after, old_numbers, reach, stand_after, is_free, times_written,
+  accounts_for_spare, are_safe, can_park_on, count_unfinished, go_straight_or_park, has_no_repeats,
+  is_first_repeat, is_parked, numbers_after, old_numbers, reach, stand_after, is_free,
+  times_written,
 }
 import ./yielding
 
@@ -212,8 +213,11 @@ RepeatedNumber is Shown {
 }
 
 // The item at `index` has to wait on a free number while the rest of its ring moves, but none is
-// free.
-pub data NoParking { index: Size }
+// free. `spare` is none only if no spare was given.
+pub data NoParking { index: Size, spare: SpareInUse? = none }
+
+// The spare `number` can't be parked on, since the item at `index` has it at the start.
+pub data SpareInUse { index: Size, number: Int }
 
 NoParking is Shown {
   fn text(self) -> Text {
@@ -253,6 +257,9 @@ pub fn plan_writes(items: [Item], rules: Rules, spare: Int? = none) -> List<Writ
     is_parked(ring.index, from, applied(plan(items, rules), items))
       and every number: Int { not can_park_on(number, from, rules, spare) }
   }
+
+  // A spare is only asked for if none was given. Otherwise the item that has it is named.
+  claim if fails NoParking(ring) { accounts_for_spare(ring, from, spare) }
 
   claim never panics
   claim terminates

@@ -1,7 +1,7 @@
 // Defines what a list of writes has to do, as README.md's "One write at a time" does. It's only for
 // claims, and shares nothing with the code that they judge.
 
-import ./renumber { Item, RepeatedNumber, Rules, Write, is_allowed }
+import ./renumber { Item, NoParking, RepeatedNumber, Rules, Write, is_allowed }
 
 pub spec fn old_numbers(items: [Item]) -> [Int?] { items.map(item => item.number()) }
 
@@ -111,6 +111,16 @@ pub spec fn is_parking(number: Int, start: [Int?], rules: Rules, spare: Int?) ->
     and (spare == number or every other: Int {
       if can_park_on(other, start, rules, spare) { spare != other and number <= other }
     })
+}
+
+// The refusal names the spare that was given and an item that starts with it, unless none was
+// given.
+pub spec fn accounts_for_spare(ring: NoParking, start: [Int?], spare: Int?) -> Bool {
+  if ring.spare is some(used) {
+    spare == used.number and used.index < start.size and start[used.index] == used.number
+  } else {
+    spare is none
+  }
 }
 
 // Each write is to its item's final number, or else to the parking number.

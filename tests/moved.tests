@@ -52,7 +52,7 @@ test "a moved item's number is in use until it's written" {
 test "a moved item can be in a ring, and can be the one that's parked" {
   rules = Rules { low: 1, high: 3 }
   expect writes("2, moved 1, 3", rules, spare: 0) == "0: 2 → 0, 1: 1 → 2, 0: 0 → 1"
-  expect writes("2, moved 1, 3", rules) fails NoParking { index: 0 }
+  expect writes("2, moved 1, 3", rules) fails NoParking { index: 0, spare: none }
   expect writes("2, 3, moved 1", rules, spare: 0) == "2: 1 → 0, 0: 2 → 1, 1: 3 → 2, 2: 0 → 3"
 }
 

@@ -1,4 +1,4 @@
-import renumber { Item, NoParking, NoRoom, RepeatedNumber, Rules, plan_writes }
+import renumber { Item, NoParking, NoRoom, RepeatedNumber, Rules, SpareInUse, plan_writes }
 import ./described { described }
 
 fn numbered(numbers: [Int]) -> List<Item> { numbers.map(number => :numbered(number)) }
@@ -60,13 +60,17 @@ test "a ring can span the whole of Int" {
 test "the search for a parking number stops at the largest Int" {
   high = Int.max_value()
   items = numbered([high, high - 1])
-  expect plan_writes(items, Rules { low: high - 1, high }) fails NoParking { index: 0 }
+  expect plan_writes(items, Rules { low: high - 1, high }) fails NoParking { index: 0, spare: none }
 }
 
 test "a ring with nowhere to park is refused" {
   (items, rules) = (numbered([2, 3, 4, 1]), Rules { low: 1, high: 4 })
-  expect plan_writes(items, rules) fails NoParking { index: 3 }
-  expect plan_writes(items, rules, spare: 2) fails NoParking { index: 3 }
+  expect plan_writes(items, rules) fails NoParking { index: 3, spare: none }
+  expect plan_writes(items, rules, spare: 2) fails NoParking {
+    index: 3,
+    spare: some(SpareInUse { index: 0, number: 2 }),
+  }
+
   expect answer(items, rules) == "item 3 has nowhere to park, so a spare number is needed"
 }
 
@@ -102,7 +106,7 @@ test "a spare that's in use is no reason to refuse, if there's a parking number 
 test "of several rings with nowhere to park, the one with the earliest item is named" {
   // The first ring is items 0, 3 and 4. Item 4 moves farthest, and comes after the other ring.
   items = numbered([4, 3, 2, 5, 1])
-  expect plan_writes(items, Rules { low: 1, high: 5 }) fails NoParking { index: 4 }
+  expect plan_writes(items, Rules { low: 1, high: 5 }) fails NoParking { index: 4, spare: none }
 }
 
 test "a repeated number is refused, though it's accepted when changes are asked for" {

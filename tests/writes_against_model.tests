@@ -24,6 +24,23 @@ fn expect_agreement(items: [Item], rules: Rules, spare: Int?) {
   expect actual
     == outcome(() => writes_model.plan_writes(items, final_numbers(items, rules), rules, spare))
   if actual is :written(writes) { expect_no_harm(writes, items, rules, spare) }
+  if actual is :stuck(ring) { expect_true_advice("{ring}", items, rules, spare) }
+}
+
+// I'm only asked for a spare if I gave none, and whichever item I'm pointed to has mine. Either
+// way, a spare that no item has gets me my writes.
+fn expect_true_advice(message: Str, items: [Item], rules: Rules, spare: Int?) {
+  expect message.ends_with("a spare number is needed") == (spare is none)
+  if spare is some(number) {
+    for index, item in items {
+      expect message.ends_with("item {index} has the spare number, {number}")
+        == (model.old_number(item) == number)
+    }
+  }
+
+  var free = 0
+  while items.any(item => model.old_number(item) == free) { free += 1 }
+  expect renumber.plan_writes(items, rules, free).size > 0
 }
 
 // Makes the writes as a column with a unique index would, and asks again after each one.

@@ -1,7 +1,7 @@
 // A slow, plain version of the rules for writes. It's given the final numbers, and calls nothing of
 // the package's.
 
-import renumber { Item, NoParking, RepeatedNumber, Rules, Write }
+import renumber { Item, NoParking, RepeatedNumber, Rules, SpareInUse, Write }
 import ./model
 
 pub fn plan_writes(items: [Item], wanted: [Int], rules: Rules, spare: Int?) -> List<Write> {
@@ -19,7 +19,7 @@ pub fn plan_writes(items: [Item], wanted: [Int], rules: Rules, spare: Int?) -> L
       if distance(index, start, wanted) > distance(parked, start, wanted) { parked = index }
     }
 
-    parking = parking_number(start, rules, spare) else fail NoParking { index: parked }
+    parking = parking_number(start, rules, spare) else fail no_parking(parked, start, spare)
     write(parked, parking, edit numbers, edit writes)
     while numbers[parked] != wanted[parked] {
       [index] = ring.filter(index => not numbers.has(wanted[index])) else panic("one can move")
@@ -64,4 +64,10 @@ fn parking_number(start: [Int?], rules: Rules, spare: Int?) -> Int? {
   if spare is not none and not start.has(spare) { return spare }
   range = List.filled_by(rules.high - rules.low + 1, offset => rules.low + offset)
   range.filter(number => not rules.reserved.has(number) and not start.has(number)).min()
+}
+
+fn no_parking(parked: Size, start: [Int?], spare: Int?) -> NoParking {
+  number = spare else return NoParking { index: parked, spare: none }
+  index = start.find(number) else panic("a free spare can be parked on")
+  NoParking { index: parked, spare: SpareInUse { index, number } }
 }
