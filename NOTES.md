@@ -39,6 +39,8 @@ where that numbering breaks one, the rule is kept. None of the ticket's cases is
 16. An item that I pass as moved is the one to give way. My list ends in the numbering that I'd get
     by passing each moved item as new, unless that breaks one of rules 4 and 7 to 10.
 17. Passing a numbered item as moved never affects whether I'm refused, or what the refusal says.
+18. When a ring has nowhere to park, I'm told that a spare is needed only if I gave none. Otherwise
+    I'm told which item really has my spare.
 
 ## Other rules
 - The step is any whole number. Without one it's ten times the spacing, and one below the spacing
@@ -60,4 +62,4 @@ where that numbering breaks one, the rule is kept. None of the ticket's cases is
   new number is free.
 - Every ring parks on the spare, which can be any whole number, unless there's none or an item has it
   at the start. Then it's the lowest unreserved number in the range that no item has at the start.
-- A pattern that lists every field of the rules may need mending when they gain one.
+- A pattern that lists every field of the rules or of a refusal may need mending when one is added.

@@ -82,14 +82,15 @@ item 2 gets 3
 item 3 gets 4
 ```
 
-Without the spare, it prints `item 3 has nowhere to park, so a spare number is needed`.
+Without the spare, it prints `item 3 has nowhere to park, so a spare number is needed`. With `spare: 2`, it prints `item 3 has nowhere to park, since item 0 has the spare number, 2`.
 
 | Name | What it is |
 |-|-|
 | `plan_writes(items, rules, spare)` | Returns a list of `Write`, or fails with the first of `NoRoom`, `RepeatedNumber` and `NoParking` that applies. `spare` is optional. It can be any Int, even one that's out of range or reserved. |
 | `Write` | A `Change` whose `from` is the number that the item has at that moment. |
 | `RepeatedNumber` | The item at `index` is the earliest to repeat an old `number`, which the item at `first` has too. `plan` accepts such a list. |
-| `NoParking` | There's a ring and no parking number, so a spare that no item has is needed. The item at `index` would be parked first. |
+| `NoParking` | There's a ring and no parking number, so a spare that no item has is needed. The item at `index` would be parked first. `spare` is none if you gave no spare, and otherwise a `SpareInUse`. |
+| `SpareInUse` | The item at `index` has your spare `number` at the start. It may be locked, or be the one that would be parked. |
 
 To tell the refusals apart, import those types and write `match refusal { NoRoom(stretch) => …; RepeatedNumber(repeat) => …; NoParking(ring) => … }`.
 
@@ -177,6 +178,7 @@ These hold for every call of `plan_writes`. They're claimed in renumber.stet, an
 - Each write is to its item's final number, or to the parking number as it's described above.
 - If you stop after any write, and ask again with the numbers as they stand and the same locks, rules and spare, you aren't refused, and no more items change than were still unfinished. They needn't be the same items, so more may be renumbered in all than if you'd carried on.
 - Whatever `plan` refuses gets the same refusal. Any other list is refused as a repeat exactly when two items have the same old number, and the earliest repeat is named. The only other refusal names an item that has to be parked, when there's no parking number.
+- That refusal's `spare` is none only if you gave no spare. Otherwise it holds your spare, and an item that has it at the start.
 - A list with moved items is refused exactly when it would be with them passed as numbered, for the same reason, and with the same stretch or repeat named.
 - `plan_writes` always ends, and never panics, short of running out of memory.
 
@@ -184,4 +186,4 @@ These are only tested, against the examples and a slow version that searches the
 - The order of the writes, beyond its being safe.
 - Which ring's item is named, when several have nowhere to park, and that passing items as moved doesn't affect that.
 
-The refusals' messages are tested by examples, and test/large_writes.stet fails if a million items take 60 seconds.
+The refusals' messages are tested by examples, and what they say of the spare by generated requests too. test/large_writes.stet fails if a million items take 60 seconds.

@@ -6,11 +6,13 @@
 
 part proofs/ordering
 
-import ./renumber { Change, Item, NoParking, RepeatedNumber, Rules, Write, applied, are_real }
+import ./renumber {
+  Change, Item, NoParking, RepeatedNumber, Rules, SpareInUse, Write, applied, are_real,
+}
 import ./writing {
-  are_safe, can_park_on, count_unfinished, distance_moved, go_straight_or_park, has_no_repeats,
-  is_first_repeat, is_free, is_parked, is_parking, is_ring, moves_farthest, numbers_after,
-  old_numbers, reach, times_written,
+  accounts_for_spare, are_safe, can_park_on, count_unfinished, distance_moved, go_straight_or_park,
+  has_no_repeats, is_first_repeat, is_free, is_parked, is_parking, is_ring, moves_farthest,
+  numbers_after, old_numbers, reach, times_written,
 }
 
 // Each item's old number and its final one, and the other item that starts with that final one.
@@ -40,12 +42,14 @@ pub fn order_writes(items: [Item], changes: [Change], rules: Rules, spare: Int?)
   claim if fails NoParking(ring) {
     is_parked(ring.index, from, to)
       and every number: Int { not can_park_on(number, from, rules, spare) }
+      and accounts_for_spare(ring, from, spare)
   }
 
   holders = find_holders(items)
   moves = Moves.new(items, changes, holders)
   var progress = Progress { writes: [], numbers: moves.from, start: proof_only(moves.from) }
-  write_rings(edit progress, moves, find_parking(holders, rules, spare, proof_only(from)))
+  parking = find_parking(holders, rules, spare, proof_only(from))
+  write_rings(edit progress, moves, parking, find_spare_in_use(holders, spare))
   write_chains(edit progress, moves)
   prove every index in 0..to.size {
     if from[index] == to[index] { not is_parked(index, from, to) }
@@ -94,6 +98,11 @@ fn find_parking(
   none
 }
 
+fn find_spare_in_use(holders: Map<Int, Size>, spare: Int?) -> SpareInUse? {
+  number = try spare
+  SpareInUse { index: try holders.get(number), number }
+}
+
 fn Moves.new(items: [Item], changes: [Change], holders: Map<Int, Size>) -> Moves {
   proved require are_real(changes, items), are_rising(applied(changes, items))
   proved require are_holders(holders, old_numbers(items), items.size)
@@ -132,8 +141,9 @@ fn Progress.has_finished(self, index: Size, moves: Moves) -> Bool {
 }
 
 // A ring ends up with the same numbers that it began with, so the parking number is free again for
-// the next ring, and for a chain that needs it.
-fn write_rings(edit progress: Progress, moves: Moves, parking: Int?) fails NoParking {
+// the next ring, and for a chain that needs it. `spare` is only for the refusal.
+fn write_rings(edit progress: Progress, moves: Moves, parking: Int?, spare: SpareInUse?)
+    fails NoParking {
   proved require progress.is_at_rest(moves), progress.numbers == moves.from, progress.writes == []
   proved require if parking is some(number) { is_free(number, moves.from) }
   claim if succeeds {
@@ -142,7 +152,7 @@ fn write_rings(edit progress: Progress, moves: Moves, parking: Int?) fails NoPar
 
   claim if succeeds { moves.only_park_on(parking, progress.writes) }
   claim if fails ring {
-    parking is none and is_parked(ring.index, moves.from, moves.to)
+    parking is none and is_parked(ring.index, moves.from, moves.to) and ring.spare == spare
   }
 
   var seen = List.filled(moves.to.size, false)
@@ -158,7 +168,7 @@ fn write_rings(edit progress: Progress, moves: Moves, parking: Int?) fails NoPar
     ring = find_ring(first, edit seen, moves) else continue
     parked = find_farthest(ring, moves)
     proof only_one_parks(ring, ring[parked], moves)
-    number = parking else fail NoParking { index: ring[parked] }
+    number = parking else fail NoParking { index: ring[parked], spare }
     write_ring(edit progress, ring[parked..] + ring[..parked], number, moves)
   }
 }

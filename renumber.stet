@@ -221,7 +221,13 @@ pub data SpareInUse { index: Size, number: Int }
 
 NoParking is Shown {
   fn text(self) -> Text {
-    "item {@index} has nowhere to park, so a spare number is needed"
+    ending = if @spare is some(used) {
+      "since item {used.index} has the spare number, {used.number}"
+    } else {
+      "so a spare number is needed"
+    }
+
+    "item {@index} has nowhere to park, {ending}"
   }
 }
 
