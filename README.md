@@ -177,13 +177,11 @@ These hold for every call of `plan_writes`. They're claimed in renumber.stet, an
 - The writes end in the numbering that `plan` gives. The item that moves farthest in each ring, or the earliest of several, is written twice. Every other changed item is written once, and no other item at all.
 - Each write is to its item's final number, or to the parking number as it's described above.
 - If you stop after any write, and ask again with the numbers as they stand and the same locks, rules and spare, you aren't refused, and no more items change than were still unfinished. They needn't be the same items, so more may be renumbered in all than if you'd carried on.
-- Whatever `plan` refuses gets the same refusal. Any other list is refused as a repeat exactly when two items have the same old number, and the earliest repeat is named. The only other refusal names an item that has to be parked, when there's no parking number.
+- Whatever `plan` refuses gets the same refusal. Any other list is refused as a repeat exactly when two items have the same old number, and the earliest repeat is named. The only other refusal names the item that would be parked first, when there's no parking number.
 - That refusal's `spare` is none only if you gave no spare. Otherwise it holds your spare, and an item that has it at the start.
-- A list with moved items is refused exactly when it would be with them passed as numbered, for the same reason, and with the same stretch or repeat named.
+- A list with moved items is refused exactly when it would be with them passed as numbered, and gets the same refusal.
 - `plan_writes` always ends, and never panics, short of running out of memory.
 
-These are only tested, against the examples and a slow version that searches the whole list for each write:
-- The order of the writes, beyond its being safe.
-- Which ring's item is named, when several have nowhere to park, and that passing items as moved doesn't affect that.
+The order of the writes, beyond its being safe, is only tested. That's against the examples, and a slow version that searches the whole list for each write.
 
 The refusals' messages are tested by examples, and what they say of the spare by generated requests too. test/large_writes.stet fails if a million items take 60 seconds.

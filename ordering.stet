@@ -11,8 +11,9 @@ import ./renumber {
 }
 import ./writing {
   accounts_for_spare, are_safe, can_park_on, count_unfinished, distance_moved, go_straight_or_park,
-  has_no_repeats, is_first_repeat, is_free, is_parked, is_parking, is_ring, moves_farthest,
-  numbers_after, old_numbers, reach, times_written,
+  has_no_repeats, is_first_repeat, is_first_ring, is_free, is_in_no_ring, is_parked,
+  is_parked_first, is_parking, is_ring, moves_farthest, numbers_after, old_numbers, reach,
+  times_written,
 }
 
 // Each item's old number and its final one, and the other item that starts with that final one.
@@ -40,7 +41,7 @@ pub fn order_writes(items: [Item], changes: [Change], rules: Rules, spare: Int?)
   }
 
   claim if fails NoParking(ring) {
-    is_parked(ring.index, from, to)
+    is_parked_first(ring.index, from, to)
       and every number: Int { not can_park_on(number, from, rules, spare) }
       and accounts_for_spare(ring, from, spare)
   }
@@ -152,11 +153,12 @@ fn write_rings(edit progress: Progress, moves: Moves, parking: Int?, spare: Spar
 
   claim if succeeds { moves.only_park_on(parking, progress.writes) }
   claim if fails ring {
-    parking is none and is_parked(ring.index, moves.from, moves.to) and ring.spare == spare
+    parking is none and is_parked_first(ring.index, moves.from, moves.to) and ring.spare == spare
   }
 
   var seen = List.filled(moves.to.size, false)
   for first in 0..moves.to.size {
+    invariant if parking is none { progress.numbers == moves.from }
     invariant every index, is_seen in seen {
       if is_seen {
         progress.numbers[index] == moves.to[index] or moves.is_in_chain(index)
@@ -168,6 +170,7 @@ fn write_rings(edit progress: Progress, moves: Moves, parking: Int?, spare: Spar
     ring = find_ring(first, edit seen, moves) else continue
     parked = find_farthest(ring, moves)
     proof only_one_parks(ring, ring[parked], moves)
+    proof if parking is none { first_ring_parks_first(ring, ring[parked], moves) }
     number = parking else fail NoParking { index: ring[parked], spare }
     write_ring(edit progress, ring[parked..] + ring[..parked], number, moves)
   }
@@ -221,6 +224,7 @@ fn find_ring(first: Size, edit seen: [Bool], moves: Moves) -> List<Size>? {
   claim moves.has_whole_rings(seen), seen[first]
   claim if result is some(ring) {
     is_ring(ring, moves.from, moves.to)
+      and ring[0] == first
       and (every index in ring { not (old seen)[index] })
       and every index, was_seen in old seen { seen[index] == (was_seen or ring.has(index)) }
   } else {

@@ -12,8 +12,8 @@ import ./placement { are_well_spread, leave_room_to_insert, stay_near_at_ends }
 import ./spreading
 import ./writing {
   accounts_for_spare, are_safe, can_park_on, count_unfinished, go_straight_or_park, has_no_repeats,
-  is_first_repeat, is_parked, numbers_after, old_numbers, reach, stand_after, is_free,
-  times_written,
+  is_first_repeat, is_first_ring, is_parked, is_parked_first, is_ring, numbers_after, old_numbers,
+  reach, stand_after, is_free, times_written,
 }
 import ./yielding
 
@@ -260,7 +260,7 @@ pub fn plan_writes(items: [Item], rules: Rules, spare: Int? = none) -> List<Writ
 
   claim if fails RepeatedNumber(repeat) { is_first_repeat(repeat, from) }
   claim if fails NoParking(ring) {
-    is_parked(ring.index, from, applied(plan(items, rules), items))
+    is_parked_first(ring.index, from, applied(plan(items, rules), items))
       and every number: Int { not can_park_on(number, from, rules, spare) }
   }
 
@@ -301,7 +301,7 @@ pub proof fn writes_can_be_resumed(
   }
 }
 
-// Nor does it affect whether writes are refused, or why.
+// Nor does it affect whether writes are refused, or what the refusal says.
 pub proof fn moving_keeps_the_refusal_of_writes(
   items: [Item],
   numbered: [Item],
@@ -314,8 +314,8 @@ pub proof fn moving_keeps_the_refusal_of_writes(
     plan_writes(items, rules, spare) fails NoRoom(same) and same == stretch
   } else if plan_writes(numbered, rules, spare) fails RepeatedNumber(repeat) {
     plan_writes(items, rules, spare) fails RepeatedNumber(same) and same == repeat
-  } else if plan_writes(numbered, rules, spare) fails NoParking(_) {
-    plan_writes(items, rules, spare) fails NoParking(_)
+  } else if plan_writes(numbered, rules, spare) fails NoParking(ring) {
+    plan_writes(items, rules, spare) fails NoParking(same) and same == ring
   } else {
     plan_writes(items, rules, spare) succeeds
   }
@@ -334,6 +334,11 @@ pub proof fn moving_keeps_the_refusal_of_writes(
 
     if plan_writes(numbered, rules, spare) returns writes {
       nothing_parks(writes, from, to, rules, spare)
+    }
+
+    if plan_writes(items, rules, spare) fails NoParking(one)
+        and plan_writes(numbered, rules, spare) fails NoParking(other) {
+      only_one_parks_first(one.index, other.index, from, to)
     }
   }
 }

@@ -86,6 +86,24 @@ pub spec fn is_parked(index: Int, from: [Int?], to: [Int]) -> Bool {
   }
 }
 
+// The item is the one to be parked in the first ring.
+pub spec fn is_parked_first(index: Int, from: [Int?], to: [Int]) -> Bool {
+  any ring: [Size] {
+    is_first_ring(ring, from, to) and moves_farthest(index, ring, from, to)
+  }
+}
+
+// The ring begins with the earliest item that's in any ring.
+pub spec fn is_first_ring(ring: [Int], from: [Int?], to: [Int]) -> Bool {
+  is_ring(ring, from, to) and every index in 0..ring[0] { is_in_no_ring(index, from, to) }
+}
+
+pub spec fn is_in_no_ring(index: Int, from: [Int?], to: [Int]) -> Bool {
+  every ring: [Size] {
+    if is_ring(ring, from, to) { not ring.has(index) }
+  }
+}
+
 pub spec fn moves_farthest(index: Int, ring: [Int], from: [Int?], to: [Int]) -> Bool {
   ring.has(index) and every other in ring {
     distance_moved(other, from, to) < distance_moved(index, from, to)

@@ -1,4 +1,4 @@
-// Why being moved never decides whether a ring has nowhere to park.
+// Why being moved never decides whether a ring has nowhere to park, or which item is named.
 //
 // With nowhere to park, every number that the rules allow is in use. Then only one numbering is
 // valid, so the rings are the same whichever items are moved.
@@ -58,5 +58,36 @@ proof fn nothing_parks(writes: [Write], from: [Int?], to: [Int], rules: Rules, s
   require every number: Int { not can_park_on(number, from, rules, spare) }
   claim every index in 0..to.size { not is_parked(index, from, to) } by {
     straight_writes_go_once(index, writes, writes.size, from, to)
+  }
+}
+
+proof fn rings_run_together(one: [Int], other: [Int], done: Int, from: [Int?], to: [Int]) {
+  require has_no_repeats(from), is_ring(one, from, to), is_ring(other, from, to)
+  require one[0] == other[0], 1 <= done <= min(one.size, other.size)
+  claim every at in 0..done { one[at] == other[at] }
+
+  if done > 1 { rings_run_together(one, other, done - 1, from, to) }
+}
+
+proof fn only_one_ring_is_first(one: [Int], other: [Int], from: [Int?], to: [Int]) {
+  require has_no_repeats(from), is_first_ring(one, from, to), is_first_ring(other, from, to)
+  claim one == other
+
+  prove one[0] == other[0]
+
+  rings_run_together(one, other, min(one.size, other.size), from, to)
+  prove one.size == other.size
+}
+
+proof fn only_one_parks_first(one: Int, other: Int, from: [Int?], to: [Int]) {
+  require has_no_repeats(from), is_parked_first(one, from, to), is_parked_first(other, from, to)
+  claim one == other
+
+  prove every ours: [Size] {
+    every theirs: [Size] {
+      if is_first_ring(ours, from, to) and is_first_ring(theirs, from, to) { ours == theirs }
+    }
+  } by {
+    only_one_ring_is_first(ours, theirs, from, to)
   }
 }

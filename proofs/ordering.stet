@@ -114,7 +114,7 @@ proof fn ring_is_stuck(ring: [Int], moves: Moves) {
 proof fn chains_never_park(index: Int, moves: Moves) {
   require 0 <= index < moves.to.size
   require moves.is_in_chain(index) or moves.from[index] == moves.to[index]
-  claim not is_parked(index, moves.from, moves.to)
+  claim is_in_no_ring(index, moves.from, moves.to), not is_parked(index, moves.from, moves.to)
 
   prove every ring: [Size] {
     if is_ring(ring, moves.from, moves.to) { not ring.has(index) }
@@ -155,6 +155,21 @@ proof fn only_one_parks(ring: [Size], parked: Int, moves: Moves) {
   } by {
     rings_coincide(ring, other, at, moves)
   }
+}
+
+proof fn first_ring_parks_first(ring: [Size], parked: Int, moves: Moves) {
+  require is_ring(ring, moves.from, moves.to), moves_farthest(parked, ring, moves.from, moves.to)
+  require every index in 0..ring[0] {
+    moves.is_in_chain(index) or moves.from[index] == moves.to[index]
+  }
+
+  claim is_parked_first(parked, moves.from, moves.to)
+
+  prove every index in 0..ring[0] { is_in_no_ring(index, moves.from, moves.to) } by {
+    chains_never_park(index, moves)
+  }
+
+  prove is_first_ring(ring, moves.from, moves.to)
 }
 
 proof fn one_more_finished(index: Int, numbers: [Int?], to: [Int]) {
