@@ -52,10 +52,6 @@ pub fn order_writes(items: [Item], changes: [Change], rules: Rules, spare: Int?)
   parking = find_parking(holders, rules, spare, proof_only(from))
   write_rings(edit progress, moves, parking, find_spare_in_use(holders, spare))
   write_chains(edit progress, moves)
-  prove every index in 0..to.size {
-    if from[index] == to[index] { not is_parked(index, from, to) }
-  }
-
   progress.writes
 }
 

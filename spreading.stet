@@ -156,6 +156,7 @@ fn spread_in_gap(edit numbers: [Int], gap: Gap, packing: Packing) {
   while level + 1 < too_round {
     invariant 0 <= level < too_round <= top_level + 1, run.fits_nothing_rounder(too_round - 1)
 
+    // `grid` is the one at `level`, and every item is on it.
     invariant grid.is_at(level, run), run.is_on_grid(numbers, level)
 
     // The items are as low as they can be on the roundest grid that is known to fit.

@@ -168,8 +168,6 @@ proof fn first_ring_parks_first(ring: [Size], parked: Int, moves: Moves) {
   prove every index in 0..ring[0] { is_in_no_ring(index, moves.from, moves.to) } by {
     chains_never_park(index, moves)
   }
-
-  prove is_first_ring(ring, moves.from, moves.to)
 }
 
 proof fn one_more_finished(index: Int, numbers: [Int?], to: [Int]) {

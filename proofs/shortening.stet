@@ -114,8 +114,10 @@ pub proof fn narrow_gap_stays(run: Run) {
     distances_rise(run, run.below + spacing - 1, below + spacing - 1)
   }
 
-  // So both searches run all the way to the gap's own ends.
+  // So the search upward runs all the way to the gap's own end.
   searching_up(run, run.below, run.above)
+
+  // So does the search downward.
   searching_down(run, run.above, run.below)
 }
 
