@@ -39,6 +39,10 @@ With `spacing: 10`, it prints `no room for items 0 to 5: the numbers from 10 to 
 
 **Give a sort column a large step.** If its range is wide, a step such as 1,000 leaves room for later insertions. With a spacing of 1 and no step, appended items are only about 10 apart, however wide the range is.
 
+**A list that grows at the top needs room below it.** A step gives no room where the range ends. Take 1,000, 2,000 and so on up to 100,000, in 1 to 2,147,483,647 with a step of 1,000. If you add items at the top, one at a time, old labels begin to change at the tenth. There are two ways to leave room, and with either you can add 1,000 items like that and change no old label.
+- **Give a range that reaches far below the list.** With a `low` of -2,147,483,648, the new items get 0, -1,000 and so on down to -999,000.
+- **Start the list in the middle of its range.** In 1 to 2,147,483,647, one new item alone gets 1,000,000,000. Those added at the top then get 999,999,000 and so on down to 999,000,000.
+
 **If you know which item was moved, pass it as `:moved(n)`,** with its old number, so that it's the one to change. In 10, 30, 20, 40, either 30 or 20 could be the one that moved, and neither is promised, though the same request always gets the same answer. Don't pass it as `:new`, which hides a number that's still in use from the writes.
 
 ## Moved items

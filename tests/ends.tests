@@ -36,6 +36,43 @@ test "adding 90 items one at a time changes no old label" {
   expect numbers.last() == 930
 }
 
+const column = Rules { low: 1, high: 2_147_483_647, step: 1000 }
+
+fn thousands() -> List<Int> { List.filled_by(100, at => 1000 * (at + 1)) }
+
+// Adds `count` items at the top, one request each. Each has to get 1,000 less than the one before,
+// and change no old label.
+fn grown_at_top(start: [Int], count: Size, rules: Rules) -> List<Int> {
+  var numbers = copy start
+  for _ in 0..count {
+    longer = prepended(1, numbers, rules)
+    expect longer[0] == numbers[0] - 1000 and longer[1..] == numbers
+    numbers = longer
+  }
+
+  numbers
+}
+
+test "a step gives no room where the range ends, so the tenth item at the top changes old labels" {
+  var numbers = thousands()
+  for added in 1..=10 {
+    longer = prepended(1, numbers, column)
+    expect (longer[1..] == numbers) == (added < 10)
+    numbers = longer
+  }
+}
+
+test "a list can grow at the top if its range reaches far below it" {
+  numbers = grown_at_top(thousands(), 1000, Rules { ..column, low: -2_147_483_648 })
+  expect numbers[999] == 0 and numbers[0] == -999_000
+}
+
+test "a list can grow at the top if it starts in the middle of its range" {
+  start = appended([], 1, column)
+  expect start == [1_000_000_000]
+  expect grown_at_top(start, 1000, column)[0] == 999_000_000
+}
+
 test "an item that is moved to the end follows its neighbor too" {
   expect renumbered(numbered([20, 30, 40, 10]), cues) == [20, 30, 40, 50]
 }
