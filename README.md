@@ -43,6 +43,8 @@ With `spacing: 10`, it prints `no room for items 0 to 5: the numbers from 10 to 
 - **Give a range that reaches far below the list.** With a `low` of -2,147,483,648, the new items get 0, -1,000 and so on down to -999,000.
 - **Start the list in the middle of its range.** In 1 to 2,147,483,647, one new item alone gets 1,000,000,000. Those added at the top then get 999,999,000 and so on down to 999,000,000.
 
+**If a list grows only at the bottom, number its first item yourself.** One new item alone starts in the middle of the range, which suits a list that grows both ways, but leaves only half of the range for appending. In 1 to 999 it gets 500, and appending one at a time begins to change old labels at the 55th item. Start with `:numbered(10)` instead, and the next 98 items get 20, 30 and so on up to 990, with no old label changed.
+
 **If you know which item was moved, pass it as `:moved(n)`,** with its old number, so that it's the one to change. In 10, 30, 20, 40, either 30 or 20 could be the one that moved, and neither is promised, though the same request always gets the same answer. Don't pass it as `:new`, which hides a number that's still in use from the writes.
 
 ## Moved items

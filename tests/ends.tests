@@ -36,6 +36,25 @@ test "adding 90 items one at a time changes no old label" {
   expect numbers.last() == 930
 }
 
+test "a list of cues that starts from one new item begins at 500, and runs out of room at the 55th" {
+  var numbers = appended([], 1, cues)
+  expect numbers == [500]
+  for size in 2..=55 {
+    longer = appended(numbers, 1, cues)
+    expect (longer[..numbers.size] == numbers) == (size < 55)
+    numbers = longer
+  }
+}
+
+test "a list of cues whose first item is numbered 10 can grow to 990" {
+  var numbers: List<Int> = [10]
+  for size in 2..=99 {
+    longer = appended(numbers, 1, cues)
+    expect longer == numbers + [10 * size]
+    numbers = longer
+  }
+}
+
 const column = Rules { low: 1, high: 2_147_483_647, step: 1000 }
 
 fn thousands() -> List<Int> { List.filled_by(100, at => 1000 * (at + 1)) }
