@@ -166,6 +166,8 @@ These hold for every call of `plan`, and are claimed in renumber.stet.
 - A list with moved items is refused exactly when it would be with them passed as numbered, and gets the same refusal.
 - `plan` always ends, and never panics, short of running out of memory.
 
+**A caller under `must not panic` still can't be released,** whether it calls `plan` or `plan_writes`. That check doesn't go by the package's proof, so it says that they may panic. Write `must only panic explicitly` instead, in each module that reaches either request, even through another module. Your other modules can keep `must not panic`.
+
 The proofs stop at what `plan` returns, so applying its changes is up to you. When several choices change equally few items, they don't say which is taken, unless all the moved items give way.
 
 These are only tested:
@@ -186,7 +188,7 @@ These hold for every call of `plan_writes`. They're claimed in renumber.stet, an
 - Whatever `plan` refuses gets the same refusal. Any other list is refused as a repeat exactly when two items have the same old number, and the earliest repeat is named. The only other refusal names the item that would be parked first, when there's no parking number.
 - That refusal's `spare` is none only if you gave no spare. Otherwise it holds your spare, and an item that has it at the start.
 - A list with moved items is refused exactly when it would be with them passed as numbered, and gets the same refusal.
-- `plan_writes` always ends, and never panics, short of running out of memory.
+- `plan_writes` always ends, and never panics, short of running out of memory. As with `plan`, a caller under `must not panic` still can't be released, so use `must only panic explicitly`.
 
 The order of the writes, beyond its being safe, is only tested. That's against the examples, and a slow version that searches the whole list for each write.
 
