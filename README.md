@@ -146,7 +146,11 @@ The start of the list is the mirror of that. A list in which no item keeps its n
 | 10, 20, 30, new, with 31 to 99 reserved | 110 |
 
 ## Speed
-A million items took 0.02 to 0.3 seconds with nothing reserved. The slowest case measured, a million shuffled items among a million scattered reserved numbers, took 6 to 8 seconds. The width of the range matters little. A list with moved items is searched three times, so those times became 0.1 to 0.5 seconds, and 13 seconds. test/large.stet has these cases.
+A million items took 0.02 to 0.3 seconds with nothing reserved. A million shuffled items among a million scattered reserved numbers took 6 to 8 seconds. The width of the range matters little.
+
+**One moved item is enough to slow a request,** since a list with any is searched three times. With many, those times became 0.1 to 0.5 seconds, and 13 to 18 seconds. The shuffled list took 21 to 25 seconds with just one. test/large.stet has these cases, apart from the last.
+
+The slowest case measured is a million items in 0 to 10,000,000, among a million scattered reserved numbers. Every other item is in order, in twenties, and the rest are random. That took 8 seconds, and **22 to 24 seconds** with just the second item passed as moved. slow/one_moved.stet builds such a list, and in later runs it took 12 to 16 seconds, and **36 to 43 seconds**.
 
 `plan_writes` adds a little to that. A million items in one ring, half a million rings or one long shift took 0.1 to 0.6 seconds in all, and 2 seconds among a million reserved numbers. test/large_writes.stet has those.
 

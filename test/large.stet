@@ -4,13 +4,13 @@ import random
 import renumber { Item, Rules }
 import tasks
 
-const size = 1_000_000
+pub const size = 1_000_000
 
-// That's about eight times what the slowest case takes, and far too little for quadratic work.
+// That's about eight times what the slowest case here takes, and far too little for quadratic work.
 const cpu_limit = 100s
 
 // Returns how many items changed, once it has checked that their numbers are valid.
-fn run(name: Str, items: [Item], rules: Rules) -> Int {
+pub fn run(name: Str, items: [Item], rules: Rules) -> Int {
   started = Clock.monotonic()
   limits = tasks.Limits { cpu: :total(cpu_limit) }
   changes = tasks.isolated(
@@ -42,7 +42,7 @@ fn run(name: Str, items: [Item], rules: Rules) -> Int {
   changes.size
 }
 
-fn expect_changes(count: Int, name: Str, items: [Item], rules: Rules) {
+pub fn expect_changes(count: Int, name: Str, items: [Item], rules: Rules) {
   if run(name, items, rules) != count { panic("{name} should make {count} changes") }
 }
 
