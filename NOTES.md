@@ -1,15 +1,7 @@
 # Notes
 
 ## Open questions about the spec
-**Should a moved item give way even when that breaks a rule below?** The ticket asks for the
-numbering that passing each moved item as new would give. It doesn't name rules 4 and 7 to 10, so
-where that numbering breaks one, the rule is kept. None of the ticket's cases is affected.
-- Rule 4. As new, 10, moved 25, 30 would change 25 to 20, so instead nothing changes. And
-  10, 50, moved 20, moved 30, 60 would change two items, so instead just the 50 changes.
-- Rules 7 to 9. As new, moved 300, new in 1 to 999 would end as 300, 700. The moved item keeps its
-  number, so the new one stays near it, at 310.
-- Rule 10. As new, 10, moved 30, moved 20 would change only the 20 with a step of 20, and only the
-  30 with a step of 5. So which items change is always settled as if I gave no step.
+None.
 
 ## Rules that must always hold
 1. My numbers rise along the list, at least the spacing apart.
