@@ -2,6 +2,7 @@
 
 import renumber { Item, Rules }
 import ./model
+import ./notation { list }
 
 const cues = Rules { low: 1, high: 999 }
 
@@ -93,7 +94,7 @@ test "a list can grow at the top if it starts in the middle of its range" {
 }
 
 test "an item that is moved to the end follows its neighbor too" {
-  expect renumbered(numbered([20, 30, 40, 10]), cues) == [20, 30, 40, 50]
+  expect renumbered(list("20, 30, 40, 10"), cues) == [20, 30, 40, 50]
 }
 
 test "an item at the end still favors a round number" {
@@ -102,11 +103,11 @@ test "an item at the end still favors a round number" {
 
 test "new or moved items at the start lead up to their neighbor" {
   expect prepended(2, [500, 510], cues) == [480, 490, 500, 510]
-  expect renumbered(numbered([530, 500, 510, 520]), cues) == [490, 500, 510, 520]
+  expect renumbered(list("530, 500, 510, 520"), cues) == [490, 500, 510, 520]
 }
 
 test "one kept number can be the neighbor of both ends" {
-  expect renumbered([:new, :new, :locked(500), :new], cues) == [480, 490, 500, 510]
+  expect renumbered(list("new, new, locked 500, new"), cues) == [480, 490, 500, 510]
 }
 
 test "a gap never reaches past an end of the range" {
@@ -152,6 +153,6 @@ test "no spacing or step is too large" {
 test "the step doesn't apply between two kept numbers, or where none is kept" {
   rules = Rules { ..cues, step: 10 }
   expect appended([], 4, rules) == [200, 400, 600, 800]
-  expect renumbered(numbered([0, 1000, 2000, -5]), rules) == [200, 400, 600, 800]
-  expect renumbered([:numbered(100), :new, :numbered(900)], rules) == [100, 500, 900]
+  expect renumbered(list("0, 1000, 2000, -5"), rules) == [200, 400, 600, 800]
+  expect renumbered(list("100, new, 900"), rules) == [100, 500, 900]
 }

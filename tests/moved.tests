@@ -1,25 +1,5 @@
-import renumber { Item, NoParking, NoRoom, RepeatedNumber, Rules, plan, plan_writes }
-import ./described { described }
-
-const usual = Rules { low: 1, high: 99 }
-
-// Reads a list such as "locked 10, 30, moved 20, new".
-fn list(text: Str) -> List<Item> {
-  text.split_text(", ").map(entry => match entry.words().list() {
-    ["new"] => Item.new
-    ["moved", number] => :moved(number_in(number))
-    ["locked", number] => :locked(number_in(number))
-    else => :numbered(number_in(entry))
-  })
-}
-
-fn number_in(text: Str) -> Int { text.to_int() else panic("{text} isn't a number") }
-
-fn changes(text: Str, rules: Rules = usual) -> Text { described(plan(list(text), rules)) }
-
-fn writes(text: Str, rules: Rules = usual, spare: Int? = none) -> Text {
-  described(plan_writes(list(text), rules, spare))
-}
+import renumber { NoParking, NoRoom, RepeatedNumber, Rules, plan, plan_writes }
+import ./notation { changes, list, usual, writes }
 
 test "the moved item is the one to change, whichever way it went" {
   expect changes("10, 30, moved 20, 40") == "2: 20 → 35"
@@ -52,19 +32,20 @@ test "a moved item's number is in use until it's written" {
 test "a moved item can be in a ring, and can be the one that's parked" {
   rules = Rules { low: 1, high: 3 }
   expect writes("2, moved 1, 3", rules, spare: 0) == "0: 2 → 0, 1: 1 → 2, 0: 0 → 1"
-  expect writes("2, moved 1, 3", rules) fails NoParking { index: 0, spare: none }
+  expect plan_writes(list("2, moved 1, 3"), rules) fails NoParking { index: 0, spare: none }
   expect writes("2, 3, moved 1", rules, spare: 0) == "2: 1 → 0, 0: 2 → 1, 1: 3 → 2, 2: 0 → 3"
 }
 
 test "a moved item that repeats a number gets a change, but no writes" {
   expect changes("10, 20, moved 20, 30") == "2: 20 → 25"
-  expect writes("10, 20, moved 20, 30") fails RepeatedNumber { index: 2, first: 1, number: 20 }
+  items = list("10, 20, moved 20, 30")
+  expect plan_writes(items, usual) fails RepeatedNumber { index: 2, first: 1, number: 20 }
 }
 
 test "a moved item with no room is refused by both requests" {
   items = list("locked 10, moved 30, locked 11")
   expect plan(items, usual) fails NoRoom { low: 10, high: 11, room: 2, .. }
-  expect (writes("locked 10, moved 30, locked 11") catch refusal { "{refusal}" })
+  expect writes("locked 10, moved 30, locked 11")
     == "no room for items 0 to 2: the numbers from 10 to 11 can hold 2, not 3"
 }
 
