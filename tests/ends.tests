@@ -110,6 +110,11 @@ test "one kept number can be the neighbor of both ends" {
   expect renumbered(list("new, new, locked 500, new"), cues) == [480, 490, 500, 510]
 }
 
+test "negative numbers are spread in the same way, at the ends and between them" {
+  expect renumbered(list("new, -30, new, -20, new"), Rules { low: -99, high: -1 })
+    == [-40, -30, -25, -20, -10]
+}
+
 test "a gap never reaches past an end of the range" {
   expect prepended(1, [10, 20], cues) == [5, 10, 20]
   expect appended([980, 990], 1, cues) == [980, 990, 995]

@@ -29,6 +29,11 @@ test "a moved item's number is in use until it's written" {
   expect writes("10, new, 30, moved 20, 40") == "3: 20 → 35, 1: none → 20"
 }
 
+test "a new item at the top waits for the number of one that was moved to the end" {
+  rules = Rules { low: 1, high: 9999, step: 1000 }
+  expect writes("new, 5000, moved 4000", rules) == "2: 4000 → 6000, 0: none → 4000"
+}
+
 test "a moved item can be in a ring, and can be the one that's parked" {
   rules = Rules { low: 1, high: 3 }
   expect writes("2, moved 1, 3", rules, spare: 0) == "0: 2 → 0, 1: 1 → 2, 0: 0 → 1"
@@ -67,6 +72,15 @@ test "the step doesn't decide which moved item stays" {
 test "moved items don't give way if that would change more items" {
   expect changes("10, moved 25, 30") == ""
   expect changes("10, 50, moved 20, moved 30, 60") == "1: 50 → 15"
+}
+
+test "an item that wasn't moved changes, if the moved one has no room to give way" {
+  expect changes("11, moved 10, 12") == "0: 11 → 5"
+}
+
+test "a moved item can't keep a number that is reserved or out of range" {
+  expect changes("10, moved 13, 20", Rules { ..usual, reserved: [13] }) == "1: 13 → 15"
+  expect writes("moved 500, 10, 20") == "0: 500 → 5"
 }
 
 test "one moved item still gives way when another keeps its number" {

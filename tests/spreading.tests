@@ -1,5 +1,6 @@
 import random
 import renumber { Item, Rules }
+import ./notation { changes, usual }
 import ./spreading_model
 
 fn fresh(count: Size, rules: Rules) -> List<Int> {
@@ -22,6 +23,10 @@ test "one new item takes the roundest number in the middle half of its gap" {
   expect between(10, 1, 14) == [12]
   expect between(-20, 1, -10) == [-15]
   expect between(-7, 1, 12) == [0]
+}
+
+test "in a tight gap, a round number is chosen even if it's next to a neighbor" {
+  expect changes("9, new, 13") == "1: none → 10"
 }
 
 test "several new items are spread through their gap" {
@@ -49,6 +54,11 @@ test "numbers are round even when the spacing leaves little choice" {
 test "a reserved round number is passed over for the next best" {
   expect fresh(1, Rules { low: 1, high: 999, reserved: [500] }) == [400]
   expect fresh(1, Rules { low: 1, high: 999, reserved: [400, 500] }) == [600]
+}
+
+test "items stay on a round grid, even if it's only free in one half of the range" {
+  reserved = List.filled_by(10, at => 50 + 5 * at)
+  expect fresh(4, Rules { ..usual, reserved }) == [10, 20, 30, 40]
 }
 
 test "items don't pile up at the edges of a reserved block" {

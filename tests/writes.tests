@@ -1,5 +1,5 @@
 import renumber { NoParking, NoRoom, RepeatedNumber, Rules, SpareInUse, plan_writes }
-import ./notation { list, usual, writes }
+import ./notation { changes, list, usual, writes }
 
 test "changes that need no number in use are written in the order of the list" {
   expect writes("locked 10, 60, 20, 30, new, locked 50") == "1: 60 → 15, 4: none → 40"
@@ -8,6 +8,7 @@ test "changes that need no number in use are written in the order of the list" {
 test "a list that is valid or empty needs no writes, even with no number free" {
   expect plan_writes(list("10, 20, 30"), usual) == []
   expect plan_writes([], usual) == []
+  expect plan_writes([], Rules { low: 5, high: 4 }) == []
   expect plan_writes(list("1, 2, 3, 4"), Rules { low: 1, high: 4 }) == []
 }
 
@@ -116,4 +117,16 @@ test "too little room is reported before a repeated number" {
   expect plan_writes(list(items), rules) fails NoRoom { room: 3, .. }
   expect writes(items, rules)
     == "no room for items 0 to 3: the numbers from 1 to 3 can hold 3, not 4"
+}
+
+test "two locks on one number are refused for too little room, and not as a repeat" {
+  expect writes("locked 10, locked 10")
+    == "no room for items 0 to 1: the numbers from 10 to 10 can hold 1, not 2"
+}
+
+test "both requests leave a reserved number out of a stretch's room" {
+  (items, rules) = ("locked 10, new, new, locked 13", Rules { ..usual, reserved: [11] })
+  message = "no room for items 0 to 3: the numbers from 10 to 13 can hold 3, not 4"
+  expect changes(items, rules) == message
+  expect writes(items, rules) == message
 }
