@@ -1,5 +1,6 @@
 import random
 import renumber { Change, Item, NoRoom, Rules }
+import ./inputs { every_list, with_some_moved }
 import ./model
 import ./spreading_model
 
@@ -100,12 +101,7 @@ test "every list of up to four items in a small range agrees with the model" {
 
   step: Int? = each(none, 1)
   rules = Rules { low: 1, high: 5, spacing: each(1, 2), reserved: each([], [3], [4, 1]), step }
-  for size in 0..=4 {
-    for code in 0..choices.size.pow(size) {
-      items = List.filled_by(size, at => choices[code / choices.size.pow(at) % choices.size])
-      expect_agreement(items, rules)
-    }
-  }
+  for items in every_list(choices, longest: 4) { expect_agreement(items, rules) }
 }
 
 test "every list of up to four items with moved ones agrees with the model" {
@@ -114,11 +110,8 @@ test "every list of up to four items with moved ones agrees with the model" {
 
   step: Int? = each(none, 1)
   rules = Rules { low: 1, high: 5, spacing: each(1, 2), reserved: each([], [2]), step }
-  for size in 1..=4 {
-    for code in 0..choices.size.pow(size) {
-      items = List.filled_by(size, at => choices[code / choices.size.pow(at) % choices.size])
-      if items.any(item => item is :moved(_)) { expect_agreement(items, rules) }
-    }
+  for items in every_list(choices, longest: 4) {
+    if items.any(item => item is :moved(_)) { expect_agreement(items, rules) }
   }
 }
 
@@ -155,7 +148,7 @@ test "random requests with moved items agree with the model" (seed: u64) {
   var rng = random.new(seed)
   for low in [1, -30, Int.min_value(), Int.max_value() - 59] {
     (numbered, rules) = random_request(edit rng, low)
-    items = model.with_some_moved(numbered, edit rng)
+    items = with_some_moved(numbered, edit rng)
     expect_agreement(items, rules)
     expect_agreement(items, Rules { ..rules, step: rng.below(12) - 2 })
   }
@@ -165,7 +158,7 @@ test "random requests with moved items agree with the model" (seed: u64) {
 test "shuffled lists with moved items agree with the model" (seed: u64) {
   var rng = random.new(seed), items = List.filled_by(14, at => Item.numbered(3 * at + 3))
   for _ in 0..rng.below(12) { items.swap(rng.below(14), rng.below(14)) }
-  expect_agreement(model.with_some_moved(items, edit rng), Rules { low: 1, high: 50 })
+  expect_agreement(with_some_moved(items, edit rng), Rules { low: 1, high: 50 })
 }
 
 type Outcome = changed(List<Size>) | refused(NoRoom)
@@ -179,7 +172,7 @@ test "the step never affects which items change, or a refusal" (seed: u64, any_s
   var rng = random.new(seed)
   for low in [1, -30, Int.min_value(), Int.max_value() - 59] {
     (numbered, rules) = random_request(edit rng, low)
-    for items in [numbered, model.with_some_moved(numbered, edit rng)] {
+    for items in [numbered, with_some_moved(numbered, edit rng)] {
       for step in [any_step, Int.min_value(), 0, 1 + rng.below(12), Int.max_value()] {
         expect outcome(items, Rules { ..rules, step }) == outcome(items, rules)
       }

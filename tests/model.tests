@@ -1,6 +1,5 @@
 // A slow, plain version of the spec, which calls nothing of the package's.
 
-import random
 import renumber { Change, Item, Rules }
 
 pub fn old_number(item: Item) -> Int? {
@@ -9,16 +8,6 @@ pub fn old_number(item: Item) -> Int? {
 
 pub fn moved_as_new(items: [Item]) -> List<Item> {
   items.map(item => if item is :moved(_) { Item.new } else { item })
-}
-
-// Passes some of the numbered items as moved: none, a few, many or all.
-pub fn with_some_moved(items: [Item], edit rng: random.Rng) -> List<Item> {
-  share = rng.below(5)
-  items.map(item => if item is :numbered(number) and rng.below(4) < share {
-    Item.moved(number)
-  } else {
-    item
-  })
 }
 
 fn may_have(item: Item, number: Int, rules: Rules) -> Bool {

@@ -1,5 +1,6 @@
 import random
 import renumber { Change, Item, NoParking, NoRoom, RepeatedNumber, Rules, Write }
+import ./inputs { every_list, with_some_moved }
 import ./model
 import ./writes_model
 
@@ -81,12 +82,7 @@ test "every list of up to four items in a small range gets the model's writes" {
 
   spare: Int? = each(none, 0, 2)
   rules = Rules { low: 1, high: 4, spacing: each(1, 2), reserved: each([], [2]) }
-  for size in 0..=4 {
-    for code in 0..choices.size.pow(size) {
-      items = List.filled_by(size, at => choices[code / choices.size.pow(at) % choices.size])
-      expect_agreement(items, rules, spare)
-    }
-  }
+  for items in every_list(choices, longest: 4) { expect_agreement(items, rules, spare) }
 }
 
 // The range is nearly full, and items trade numbers, so that there are often several rings.
@@ -125,7 +121,7 @@ test "moved items get the model's writes, and the same refusal as numbered ones"
   var rng = random.new(seed)
   for low in [1, -10, Int.min_value(), Int.max_value() - 23] {
     (numbered, rules) = crowded_request(edit rng, low)
-    items = model.with_some_moved(numbered, edit rng)
+    items = with_some_moved(numbered, edit rng)
     for spare in [none, some(low + rng.below(24))] {
       expect_agreement(items, rules, spare)
       expect refusal(items, rules, spare) == refusal(numbered, rules, spare)
@@ -144,15 +140,12 @@ test "passing the items of a short list as moved, one by one, never affects a re
 
   spare: Int? = each(none, 2)
   rules = Rules { low: 1, high: 4, spacing: each(1, 2), reserved: each([], [2]) }
-  for size in 1..=4 {
-    for code in 0..choices.size.pow(size) {
-      items = List.filled_by(size, at => choices[code / choices.size.pow(at) % choices.size])
-      var moved = copy items
-      for index, item in items {
-        :numbered(number) = item else continue
-        moved[index] = :moved(number)
-        expect refusal(moved, rules, spare) == refusal(items, rules, spare)
-      }
+  for items in every_list(choices, longest: 4) {
+    var moved = copy items
+    for index, item in items {
+      :numbered(number) = item else continue
+      moved[index] = :moved(number)
+      expect refusal(moved, rules, spare) == refusal(items, rules, spare)
     }
   }
 }
