@@ -21,76 +21,66 @@ fn prepended(count: Size, numbers: [Int], rules: Rules) -> List<Int> {
   renumbered(List.filled(count, Item.new) + numbered(numbers), rules)
 }
 
+type ListEnd = top | bottom
+
+// A list's final numbers, and which additions changed an old label on the way, counted from 1.
+data Growth { numbers: List<Int>, disruptions: List<Int> }
+
+// Adds `count` new items at one end of the list, with a request for each.
+fn grow(start: [Int], end: ListEnd, count: Size, rules: Rules) -> Growth {
+  var numbers = copy start, disruptions = List<Int>()
+  for added in 1..=count {
+    longer = if end is :top { prepended(1, numbers, rules) } else { appended(numbers, 1, rules) }
+    earlier = if end is :top { longer[1..] } else { longer[..numbers.size] }
+    if earlier != numbers { disruptions.push(added) }
+    numbers = longer
+  }
+
+  Growth { numbers, disruptions }
+}
+
+// The numbers from `first` to `last`, one step apart.
+fn series(first: Int, last: Int, step: Int) -> List<Int> {
+  List.filled_by((last - first) / step + 1, at => first + step * at)
+}
+
 test "new items at the end follow in steps of ten" {
   expect appended([10, 20, 30], 1, cues) == [10, 20, 30, 40]
   expect appended([10, 20, 30], 3, cues) == [10, 20, 30, 40, 50, 60]
 }
 
 test "adding 90 items one at a time changes no old label" {
-  var numbers: List<Int> = [10, 20, 30]
-  for _ in 0..90 {
-    longer = appended(numbers, 1, cues)
-    expect longer[..numbers.size] == numbers
-    numbers = longer
-  }
-
-  expect numbers.last() == 930
+  expect grow([10, 20, 30], :bottom, 90, cues)
+    == Growth { numbers: series(10, 930, step: 10), disruptions: [] }
 }
 
 test "a list of cues that starts from one new item begins at 500, and runs out of room at the 55th" {
-  var numbers = appended([], 1, cues)
-  expect numbers == [500]
-  for size in 2..=55 {
-    longer = appended(numbers, 1, cues)
-    expect (longer[..numbers.size] == numbers) == (size < 55)
-    numbers = longer
-  }
+  expect appended([], 1, cues) == [500]
+  expect grow([], :bottom, 55, cues).disruptions == [55]
 }
 
 test "a list of cues whose first item is numbered 10 can grow to 990" {
-  var numbers: List<Int> = [10]
-  for size in 2..=99 {
-    longer = appended(numbers, 1, cues)
-    expect longer == numbers + [10 * size]
-    numbers = longer
-  }
+  expect grow([10], :bottom, 98, cues)
+    == Growth { numbers: series(10, 990, step: 10), disruptions: [] }
 }
 
 const column = Rules { low: 1, high: 2_147_483_647, step: 1000 }
-
-fn thousands() -> List<Int> { List.filled_by(100, at => 1000 * (at + 1)) }
-
-// Adds `count` items at the top, one request each. Each has to get 1,000 less than the one before,
-// and change no old label.
-fn grown_at_top(start: [Int], count: Size, rules: Rules) -> List<Int> {
-  var numbers = copy start
-  for _ in 0..count {
-    longer = prepended(1, numbers, rules)
-    expect longer[0] == numbers[0] - 1000 and longer[1..] == numbers
-    numbers = longer
-  }
-
-  numbers
-}
+const thousands = series(1000, 100_000, step: 1000)
 
 test "a step gives no room where the range ends, so the tenth item at the top changes old labels" {
-  var numbers = thousands()
-  for added in 1..=10 {
-    longer = prepended(1, numbers, column)
-    expect (longer[1..] == numbers) == (added < 10)
-    numbers = longer
-  }
+  expect grow(thousands, :top, 10, column).disruptions == [10]
 }
 
 test "a list can grow at the top if its range reaches far below it" {
-  numbers = grown_at_top(thousands(), 1000, Rules { ..column, low: -2_147_483_648 })
-  expect numbers[999] == 0 and numbers[0] == -999_000
+  expect grow(thousands, :top, 1000, Rules { ..column, low: -2_147_483_648 })
+    == Growth { numbers: series(-999_000, 100_000, step: 1000), disruptions: [] }
 }
 
 test "a list can grow at the top if it starts in the middle of its range" {
   start = appended([], 1, column)
   expect start == [1_000_000_000]
-  expect grown_at_top(start, 1000, column)[0] == 999_000_000
+  expect grow(start, :top, 1000, column)
+    == Growth { numbers: series(999_000_000, 1_000_000_000, step: 1000), disruptions: [] }
 }
 
 test "an item that is moved to the end follows its neighbor too" {
