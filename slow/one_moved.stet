@@ -3,7 +3,8 @@
 
 import random
 import renumber { Item, Rules }
-import /test/large { expect_changes, run, size }
+import /test/large { expect_changes, run }
+import /test/timing { size }
 
 fn main() {
   var rng = random.new(1)

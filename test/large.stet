@@ -2,25 +2,14 @@
 
 import random
 import renumber { Item, Rules }
-import tasks
+import ./timing { size, timed }
 
-pub const size = 1_000_000
-
-// That's about eight times what the slowest case here takes, and far too little for quadratic work.
+// That's over five times what the slowest case here takes, and far too little for quadratic work.
 const cpu_limit = 100s
 
 // Returns how many items changed, once it has checked that their numbers are valid.
 pub fn run(name: Str, items: [Item], rules: Rules) -> Int {
-  started = Clock.monotonic()
-  limits = tasks.Limits { cpu: :total(cpu_limit) }
-  changes = tasks.isolated(
-    limits: limits,
-    () => renumber.plan(items, rules),
-  ) catch tasks.StopReport(report) {
-    panic("{name} was stopped: {report}")
-  }
-
-  Console.print("{name}: {changes.size} changes in {Clock.monotonic() - started}")
+  changes = timed(name, "changes", cpu_limit, () => renumber.plan(items, rules))
 
   var numbers = items.map(item => item.number())
   for change in changes {

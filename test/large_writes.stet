@@ -2,25 +2,14 @@
 
 import random
 import renumber { Change, Item, Rules, Write }
-import tasks
-
-const size = 1_000_000
+import ./timing { size, timed }
 
 // That's over ten times what the slowest case takes, and far too little for quadratic work.
 const cpu_limit = 60s
 
 // Returns the writes, once it has checked that there are `count` of them and that they're safe.
 fn run(count: Int, name: Str, items: [Item], rules: Rules, spare: Int? = none) -> List<Write> {
-  started = Clock.monotonic()
-  limits = tasks.Limits { cpu: :total(cpu_limit) }
-  writes = tasks.isolated(
-    limits: limits,
-    () => renumber.plan_writes(items, rules, spare),
-  ) catch tasks.StopReport(report) {
-    panic("{name} was stopped: {report}")
-  }
-
-  Console.print("{name}: {writes.size} writes in {Clock.monotonic() - started}")
+  writes = timed(name, "writes", cpu_limit, () => renumber.plan_writes(items, rules, spare))
   if writes.size != count { panic("{name} should make {count} writes") }
 
   var numbers = items.map(item => item.number())
