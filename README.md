@@ -162,7 +162,7 @@ These hold for every call of `plan`, and are claimed in renumber.stet.
 - Every new item gets a number, no item is changed twice, and no change leaves a number as it was.
 - A request is refused only if no valid numbering exists.
 - The stretch that a refusal names ends at locks or at the ends of the list and range, and never reaches past a lock. Its `room` is exactly how many items it can hold, which is too few. Its `cause` blames a lock exactly when one at the stretch's ends is reserved, out of range or out of order.
-- New numbers are exactly the ones that [How new numbers are chosen](#how-new-numbers-are-chosen) describes, at the ends of the list too. placement.stet has the exact words.
+- New numbers are exactly the ones that [How new numbers are chosen](#how-new-numbers-are-chosen) describes, at the ends of the list too. spreading_spec.stet has the exact words.
 - Wherever a gap's even step is at least four spacings, there's still room for one more item on either side of each item that changed. At an end of the list, your `step` has to be at least four spacings too. In a tighter gap, a round number may take that room.
 - With nothing reserved, n changed items at an end of the list are all less than n + 1 steps from the item next to them that keeps its number.
 - The step never affects whether a request is refused, or how many items change.
@@ -184,7 +184,7 @@ These are only tested:
 The tests also compare `plan` with two slow versions: one tries every number for every item, and the other spreads items by listing every number in a gap. Speed isn't proved, but test/large.stet fails if a list of a million takes 100 seconds. That `spacing` is at least 1 is checked when the `Rules` are made.
 
 ### Of the writes
-These hold for every call of `plan_writes`. They're claimed in renumber.stet, and writing.stet has the exact words.
+These hold for every call of `plan_writes`. They're claimed in renumber.stet, and writing_spec.stet has the exact words.
 - Each write takes an item from the number that it has at that moment to one that no item has, even a moved one, and no locked item is written.
 - The writes end in the numbering that `plan` gives. The item that moves farthest in each ring, or the earliest of several, is written twice. Every other changed item is written once, and no other item at all.
 - Each write is to its item's final number, or to the parking number as it's described above.

@@ -6,7 +6,7 @@
 part proofs/gap
 
 import ./packing { Packing, is_ascending }
-import ./placement { Run, shortening_above, shortening_below }
+import ./spreading_spec { Run, shortening_above, shortening_below }
 
 pub type Gap {
   // The neighbors' numbers. An end of the range counts as one that is a spacing outside it.

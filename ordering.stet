@@ -9,7 +9,7 @@ part proofs/ordering
 import ./renumber {
   Change, Item, NoParking, RepeatedNumber, Rules, SpareInUse, Write, applied, are_real,
 }
-import ./writing {
+import ./writing_spec {
   accounts_for_spare, are_safe, can_park_on, count_unfinished, distance_moved, go_straight_or_park,
   has_no_repeats, is_first_repeat, is_first_ring, is_free, is_in_no_ring, is_parked,
   is_parked_first, is_parking, is_ring, moves_farthest, numbers_after, old_numbers, reach,

@@ -8,9 +8,9 @@ part proofs/crowding, proofs/renumber, proofs/resuming
 import ./keeping
 import ./ordering
 import ./packing { Packing }
-import ./placement { are_well_spread, leave_room_to_insert, stay_near_at_ends }
+import ./spreading_spec { are_well_spread, leave_room_to_insert, stay_near_at_ends }
 import ./spreading
-import ./writing {
+import ./writing_spec {
   accounts_for_spare, are_safe, can_park_on, count_unfinished, go_straight_or_park, has_no_repeats,
   is_first_repeat, is_first_ring, is_parked, is_parked_first, is_ring, numbers_after, old_numbers,
   reach, stand_after, is_free, times_written,
@@ -135,8 +135,8 @@ pub fn plan(items: [Item], rules: Rules) -> List<Change> fails NoRoom {
     choose_numbers(items, packing)
   }
 
-  proof placement.spreading_leaves_room(numbers, items, rules)
-  proof placement.spreading_stays_near(numbers, items, rules)
+  proof spreading_spec.spreading_leaves_room(numbers, items, rules)
+  proof spreading_spec.spreading_stays_near(numbers, items, rules)
   changes_between(items, numbers)
 }
 

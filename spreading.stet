@@ -5,7 +5,7 @@ part proofs/spreading
 import ./gap { Gap }
 import ./keeping { are_packed, is_packed_at }
 import ./packing { Packing, first_free, packed }
-import ./placement {
+import ./spreading_spec {
   Run, distances_rise, is_as_near, is_multiple, is_run, is_well_spread_between, narrow_gap_stays,
   step_in, top_level, unit_at,
 }

@@ -7,7 +7,7 @@ part proofs/yielding
 
 import ./keeping
 import ./packing { Packing }
-import ./placement { are_well_spread }
+import ./spreading_spec { are_well_spread }
 import ./renumber { Item, NoRoom, Rules, choose_numbers }
 import ./renumber {
   has_number, has_too_little_room, has_true_cause, is_best, is_valid, kept_among, stops_at_locks,

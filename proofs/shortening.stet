@@ -1,6 +1,6 @@
 // Why distances along a whole gap say where a shortened one ends.
 
-part of placement
+part of spreading_spec
 
 // The inner gap is a part of the outer one, and has room for an item if nothing is reserved.
 spec fn is_part_of(inner: Run, outer: Run) -> Bool {

@@ -1,4 +1,4 @@
-// Why each gap's items land where placement.stet says that they belong.
+// Why each gap's items land where spreading_spec.stet says that they belong.
 
 part of spreading
 

@@ -1,6 +1,6 @@
 // What follows from the definition of spreading.
 
-part of placement
+part of spreading_spec
 
 // Distances never fall, and they rise at each number that isn't skipped.
 pub proof fn distances_rise(run: Run, lower: Int, higher: Int) {

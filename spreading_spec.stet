@@ -1,7 +1,7 @@
 // Defines where new numbers belong, as README.md's "How new numbers are chosen" does. It's only for
 // claims, and shares nothing with the code that they judge.
 
-part proofs/placement, proofs/shortening
+part proofs/spreading_spec, proofs/shortening
 
 import ./renumber { Item, Rules, follow_rules, has_number, is_allowed }
 
