@@ -6,7 +6,7 @@ pub module
 part proofs/crowding, proofs/renumber, proofs/resuming
 
 import ./keeping
-import ./ordering
+import ./writing
 import ./packing { Packing }
 import ./spreading_spec { are_well_spread, leave_room_to_insert, stay_near_at_ends }
 import ./spreading
@@ -270,7 +270,7 @@ pub fn plan_writes(items: [Item], rules: Rules, spare: Int? = none) -> List<Writ
   claim never panics
   claim terminates
 
-  ordering.order_writes(items, plan(items, rules), rules, spare)
+  writing.order_writes(items, plan(items, rules), rules, spare)
 }
 
 // If I stop after any write and ask again, I'm not refused, and no more items change than were

@@ -4,7 +4,7 @@
 // to get the same one, so each blocks at most one other. That sorts the changed items into rings,
 // and chains that end at a free number.
 
-part proofs/ordering
+part proofs/writing
 
 import ./renumber {
   Change, Item, NoParking, RepeatedNumber, Rules, SpareInUse, Write, applied, are_real,

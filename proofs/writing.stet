@@ -4,7 +4,7 @@
 // that is in no stuck group is in a chain. Once the rings are done, only such items are left, so
 // one of them can always be written.
 
-part of ordering
+part of writing
 
 spec fn are_holders(holders: Map<Int, Size>, numbers: [Int?], done: Int) -> Bool {
   (every number, index in holders { index < min(done, numbers.size) and numbers[index] == number })
