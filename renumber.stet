@@ -1,8 +1,12 @@
 // Gives a reordered list increasing whole-number labels, and keeps as many of its old labels as it
 // can.
+//
+// This file has what a caller gets: the types, and the two requests with their claims. What holds
+// across several requests is in theorems.stet, and the claims' terms are in the _spec files.
 
 pub module
 
+part numbering_spec, theorems
 part proofs/crowding, proofs/renumber, proofs/resuming
 
 import ./keeping
@@ -169,39 +173,6 @@ internal fn choose_numbers(items: [Item], packing: Packing) -> List<Int> fails N
   numbers
 }
 
-// The step never affects whether a request is refused, or how many items change.
-pub proof fn step_costs_nothing(items: [Item], rules: Rules, step: Int?) {
-  claim (plan(items, rules).size catch _ { -1 })
-    == (plan(items, Rules { ..rules, step }).size catch _ { -1 })
-}
-
-// The numbering is the one that passing each moved item as new gives, if that takes no more
-// changes.
-pub proof fn moved_items_give_way(items: [Item], renewed: [Item], rules: Rules) {
-  require renewed.size == items.size
-  require every index, item in items {
-    renewed[index] == if item is :moved(_) { Item.new } else { item }
-  }
-
-  require plan(renewed, rules).size <= plan(items, rules).size
-
-  claim applied(plan(items, rules), items) == applied(plan(renewed, rules), renewed)
-}
-
-// Passing numbered items as moved never affects whether a request is refused, or what the refusal
-// says.
-pub proof fn moving_keeps_the_refusal(items: [Item], numbered: [Item], rules: Rules) {
-  require are_moved_as_numbered(numbered, items)
-
-  claim if plan(numbered, rules) fails stretch {
-    plan(items, rules) fails same and same == stretch
-  } else {
-    plan(items, rules) succeeds
-  }
-
-  prove numbered == items.map(yielding.as_numbered)
-}
-
 // One step toward the final numbers. Its `from` is the number that the item has at that moment.
 pub type Write = Change
 
@@ -273,76 +244,6 @@ pub fn plan_writes(items: [Item], rules: Rules, spare: Int? = none) -> List<Writ
   writing.order_writes(items, plan(items, rules), rules, spare)
 }
 
-// If I stop after any write and ask again, I'm not refused, and no more items change than were
-// still unfinished.
-pub proof fn writes_can_be_resumed(
-  items: [Item],
-  rules: Rules,
-  spare: Int?,
-  writes: [Write],
-  done: Size,
-  now: [Item],
-) {
-  require plan_writes(items, rules, spare) returns answer and answer == writes
-  require done <= writes.size, stand_after(now, writes[..done], items)
-
-  spec to = applied(plan(items, rules), items)
-
-  claim plan_writes(now, rules, spare) succeeds
-  claim plan(now, rules).size <= count_unfinished(old_numbers(now), to)
-
-  stays_valid(to, now, writes[..done], items, rules)
-  nothing_repeats(writes, done, old_numbers(items))
-  unfinished_are_not_kept(now, to)
-  if done < writes.size {
-    prove can_park_on(writes[done].to, old_numbers(now), rules, spare)
-  } else if plan(now, rules) returns changes {
-    finished_list_has_no_ring(now, to, changes)
-  }
-}
-
-// Nor does it affect whether writes are refused, or what the refusal says.
-pub proof fn moving_keeps_the_refusal_of_writes(
-  items: [Item],
-  numbered: [Item],
-  rules: Rules,
-  spare: Int?,
-) {
-  require are_moved_as_numbered(numbered, items)
-
-  claim if plan_writes(numbered, rules, spare) fails NoRoom(stretch) {
-    plan_writes(items, rules, spare) fails NoRoom(same) and same == stretch
-  } else if plan_writes(numbered, rules, spare) fails RepeatedNumber(repeat) {
-    plan_writes(items, rules, spare) fails RepeatedNumber(same) and same == repeat
-  } else if plan_writes(numbered, rules, spare) fails NoParking(ring) {
-    plan_writes(items, rules, spare) fails NoParking(same) and same == ring
-  } else {
-    plan_writes(items, rules, spare) succeeds
-  }
-
-  spec from = old_numbers(items)
-  moving_keeps_the_refusal(items, numbered, rules)
-  prove from == old_numbers(numbered)
-  if plan(items, rules) returns ours
-      and plan(numbered, rules) returns theirs
-      and every number: Int { not can_park_on(number, from, rules, spare) } {
-    spec to = applied(ours, items)
-    full_range_has_one_numbering(to, applied(theirs, numbered), from, rules, spare)
-    if plan_writes(items, rules, spare) returns writes {
-      nothing_parks(writes, from, to, rules, spare)
-    }
-
-    if plan_writes(numbered, rules, spare) returns writes {
-      nothing_parks(writes, from, to, rules, spare)
-    }
-
-    if plan_writes(items, rules, spare) fails NoParking(one)
-        and plan_writes(numbered, rules, spare) fails NoParking(other) {
-      only_one_parks_first(one.index, other.index, from, to)
-    }
-  }
-}
-
 fn changes_between(items: [Item], numbers: [Int]) -> List<Change> {
   require numbers.size == items.size
   claim applied(result, items) == numbers, are_real(result, items)
@@ -363,131 +264,4 @@ fn changes_between(items: [Item], numbers: [Int]) -> List<Change> {
   }
 
   changes
-}
-
-// The package's claims are written in terms of these definitions, which are never compiled.
-
-// The numbers rise by at least the spacing, and each is in the range and isn't reserved.
-pub spec fn follow_rules(numbers: [Int], rules: Rules) -> Bool {
-  (every number in numbers {
-    rules.low <= number <= rules.high and not rules.reserved.has(number)
-  }) and every index in 1..numbers.size { numbers[index] - numbers[index - 1] >= rules.spacing }
-}
-
-// Each item has a number, the numbers follow the rules, and no locked one has changed.
-pub spec fn is_valid(numbers: [Int], items: [Item], rules: Rules) -> Bool {
-  numbers.size == items.size and follow_rules(numbers, rules) and every index, item in items {
-    if item is :locked(number) { numbers[index] == number }
-  }
-}
-
-// The lists are the same, except that each moved item is a numbered one in the first.
-pub spec fn are_moved_as_numbered(numbered: [Item], items: [Item]) -> Bool {
-  numbered.size == items.size and every index, item in items {
-    numbered[index] == if item is :moved(number) { Item.numbered(number) } else { item }
-  }
-}
-
-// The numbers are valid, and no valid ones change fewer items.
-pub spec fn is_best(numbers: [Int], items: [Item], rules: Rules) -> Bool {
-  is_valid(numbers, items, rules) and every rival: [Int] {
-    if is_valid(rival, items, rules) {
-      kept_among(rival, items, 0, items.size) <= kept_among(numbers, items, 0, items.size)
-    }
-  }
-}
-
-pub spec fn is_allowed(number: Int, rules: Rules) -> Bool {
-  rules.low <= number <= rules.high and not rules.reserved.has(number)
-}
-
-pub spec fn has_number(item: Item, number: Int) -> Bool {
-  item is :numbered(own) | :moved(own) | :locked(own) and own == number
-}
-
-// How many of the items from `from` up to `to` keep their old numbers.
-pub spec fn kept_among(numbers: [Int], items: [Item], from: Int, to: Int) -> Int {
-  range_list(from, to).count(index => {
-    0 <= index < min(items.size, numbers.size) and has_number(items[index], numbers[index])
-  })
-}
-
-pub spec fn fit_between(numbers: [Int], low: Int, high: Int, rules: Rules) -> Bool {
-  follow_rules(numbers, rules) and every number in numbers { low <= number <= high }
-}
-
-// Some `count` numbers from `low` to `high` follow the rules, and no more do.
-pub spec fn holds_exactly(count: Int, low: Int, high: Int, rules: Rules) -> Bool {
-  (any numbers: [Int] {
-    fit_between(numbers, low, high, rules) and numbers.size == count
-  })
-    and every numbers: [Int] {
-      if fit_between(numbers, low, high, rules) { numbers.size <= count }
-    }
-}
-
-// The stretch is hemmed in as NoRoom says, and has more items than it can hold.
-pub spec fn has_too_little_room(stretch: NoRoom, items: [Item], rules: Rules) -> Bool {
-  NoRoom { first, last, low, high, room, .. } = stretch
-  first <= last < items.size
-    and (items[first] == :locked(low) or (first == 0 and low == rules.low))
-    and (items[last] == :locked(high) or (last == items.size - 1 and high == rules.high))
-    and holds_exactly(room, low, high, rules)
-    and room < last - first + 1
-}
-
-// The stretch never reaches past a lock, either in the list or in the numbers that it names.
-pub spec fn stops_at_locks(stretch: NoRoom, items: [Item]) -> Bool {
-  every index, item in items {
-    if item is :locked(number) {
-      not (stretch.first < index < stretch.last)
-        and (if index == stretch.first { number == stretch.low })
-        and (if index == stretch.last { number == stretch.high })
-    }
-  }
-}
-
-// A lock is blamed exactly when it's at fault. One that is both reserved and out of range counts as
-// reserved.
-pub spec fn has_true_cause(stretch: NoRoom, items: [Item], rules: Rules) -> Bool {
-  NoRoom { first, last, low, high, cause, .. } = stretch
-  if not (first <= last < items.size) { return false }
-
-  is_one_lock = first == last and items[first] == :locked(low)
-  are_reversed = items[first] == :locked(low) and items[last] == :locked(high) and low > high
-  are_allowed = (if items[first] is :locked(number) { is_allowed(number, rules) })
-    and if items[last] is :locked(number) { is_allowed(number, rules) }
-
-  match cause {
-    :lock_reserved => is_one_lock and rules.reserved.has(low)
-    :lock_out_of_range =>
-      is_one_lock and not rules.reserved.has(low) and not (rules.low <= low <= rules.high)
-    :locks_out_of_order => are_allowed and are_reversed
-    :too_many_items => are_allowed and not are_reversed
-  }
-}
-
-// The items' numbers once the changes have been made. `are_real` rules out the stand-in 0.
-pub spec fn applied(changes: [Change], items: [Item]) -> [Int] {
-  claim result.size == items.size
-
-  last = changes.last() else return items.map(item => item.number() else 0)
-  before = applied(changes[..changes.size - 1], items)
-  if last.index < items.size { before.with_item_at(last.index, last.to) } else { before }
-}
-
-// Each change takes an item from its own number to another, no item has two, and each new item has
-// one.
-pub spec fn are_real(changes: [Change], items: [Item]) -> Bool {
-  (every change in changes {
-    change.index < items.size
-      and change.from == items[change.index].number()
-      and change.from != change.to
-  })
-    and (every at in 1..changes.size { changes[at - 1].index < changes[at].index })
-    and every index, item in items {
-      if item is :new {
-        any change in changes { change.index == index }
-      }
-    }
 }
