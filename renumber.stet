@@ -10,10 +10,10 @@ part numbering_spec, theorems
 part proofs/crowding, proofs/renumber, proofs/resuming
 
 import ./keeping
-import ./writing
+import ./numbering
 import ./packing { Packing }
 import ./spreading_spec { are_well_spread, leave_room_to_insert, stay_near_at_ends }
-import ./spreading
+import ./writing
 import ./writing_spec {
   accounts_for_spare, are_safe, can_park_on, count_unfinished, go_straight_or_park, has_no_repeats,
   is_first_repeat, is_first_ring, is_parked, is_parked_first, is_ring, numbers_after, old_numbers,
@@ -136,41 +136,12 @@ pub fn plan(items: [Item], rules: Rules) -> List<Change> fails NoRoom {
       fail stretch
     }
   } else {
-    choose_numbers(items, packing)
+    numbering.choose_numbers(items, packing)
   }
 
   proof spreading_spec.spreading_leaves_room(numbers, items, rules)
   proof spreading_spec.spreading_stays_near(numbers, items, rules)
-  changes_between(items, numbers)
-}
-
-// Returns each item's final number.
-internal fn choose_numbers(items: [Item], packing: Packing) -> List<Int> fails NoRoom {
-  spec rules = packing.rules
-
-  claim if succeeds {
-    is_best(result, items, rules) and are_well_spread(result, items, rules)
-  }
-
-  claim if fails {
-    every rival: [Int] { not is_valid(rival, items, rules) }
-  }
-
-  claim if fails stretch { has_too_little_room(stretch, items, rules) }
-  claim if fails stretch { stops_at_locks(stretch, items) }
-  claim if fails stretch { has_true_cause(stretch, items, rules) }
-
-  var numbers = keeping.keep_most(items, packing) catch stretch {
-    proof keeping.nothing_is_valid(stretch, items, rules)
-    fail stretch
-  }
-
-  spec packed = numbers
-  spreading.spread(items, edit numbers, packing)
-
-  // Spreading loses no old number, and can't land on one, or it would keep more than the most.
-  proof keeps_as_many(numbers, packed, items, items.size)
-  numbers
+  numbering.changes_between(items, numbers)
 }
 
 // One step toward the final numbers. Its `from` is the number that the item has at that moment.
@@ -242,26 +213,4 @@ pub fn plan_writes(items: [Item], rules: Rules, spare: Int? = none) -> List<Writ
   claim terminates
 
   writing.order_writes(items, plan(items, rules), rules, spare)
-}
-
-fn changes_between(items: [Item], numbers: [Int]) -> List<Change> {
-  require numbers.size == items.size
-  claim applied(result, items) == numbers, are_real(result, items)
-  claim result.size == items.size - kept_among(numbers, items, 0, items.size)
-  claim every change in result { change.to == numbers[change.index] }
-
-  var changes = List<Change>()
-  for index, item in items {
-    invariant changes.size == index - kept_among(numbers, items, 0, index)
-    invariant every at in 0..items.size {
-      applied(changes, items)[at]
-        == if at < index { numbers[at] } else { items[at].number() else 0 }
-    }
-
-    if item.number() != numbers[index] {
-      changes.push(Change { index, from: item.number(), to: numbers[index] })
-    }
-  }
-
-  changes
 }

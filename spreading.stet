@@ -5,11 +5,11 @@ part proofs/spreading
 import ./gap { Gap }
 import ./keeping { are_packed, is_packed_at }
 import ./packing { Packing, first_free, packed }
+import ./renumber { Item, Rules, Spacing, has_number, is_valid, numbers_rise }
 import ./spreading_spec {
   Run, distances_rise, is_as_near, is_multiple, is_run, is_well_spread_between, narrow_gap_stays,
   step_in, top_level, unit_at,
 }
-import ./renumber { Item, Rules, Spacing, has_number, is_valid, numbers_rise }
 
 // 5, 10, 50, 100 and so on, as far as an Int goes. Each divides the next.
 const round_units: List<Int> =

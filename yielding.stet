@@ -6,12 +6,13 @@
 part proofs/yielding
 
 import ./keeping
+import ./numbering { choose_numbers }
 import ./packing { Packing }
-import ./spreading_spec { are_well_spread }
-import ./renumber { Item, NoRoom, Rules, choose_numbers }
+import ./renumber { Item, NoRoom, Rules }
 import ./renumber {
   has_number, has_too_little_room, has_true_cause, is_best, is_valid, kept_among, stops_at_locks,
 }
+import ./spreading_spec { are_well_spread }
 
 // Returns each item's final number.
 pub fn give_way(items: [Item], packing: Packing) -> List<Int> fails NoRoom {
