@@ -10,8 +10,8 @@ part proofs/keeping, proofs/refusing
 import ./packing { Packing, first_free, packed, packing_keeps_order, packing_resumes }
 import ./renumber { Cause, Item, NoRoom, Rules }
 import ./renumber {
-  fit_between, has_number, has_too_little_room, has_true_cause, holds_exactly, is_allowed, is_valid,
-  kept_among, stops_at_locks,
+  fit_between, has_number, has_too_little_room, holds_exactly, is_allowed, is_true_refusal,
+  is_valid, kept_among,
 }
 
 // A place that items are packed upward from: a kept item, or the start of the list and the range.
@@ -57,9 +57,9 @@ pub fn keep_most(items: [Item], packing: Packing) -> List<Int> fails NoRoom {
     }
   }
 
-  claim if fails stretch { has_too_little_room(stretch, items, rules) }
-  claim if fails stretch { stops_at_locks(stretch, items) }
-  claim if fails stretch { has_true_cause(stretch, items, rules) }
+  claim if fails stretch { is_true_refusal(stretch, items, rules) } by {
+    if fails stretch { nothing_is_valid(stretch, items, rules) }
+  }
 
   if items.is_empty() { return [] }
   start = Anchor { index: 0, number: packing.rules.low, kept: proof_only(0) }

@@ -5,10 +5,7 @@ part proofs/numbering
 import ./keeping
 import ./packing { Packing }
 import ./renumber { Change, Item, NoRoom }
-import ./renumber {
-  applied, are_real, has_number, has_too_little_room, has_true_cause, is_best, is_valid, kept_among,
-  stops_at_locks,
-}
+import ./renumber { applied, are_real, has_number, is_best, is_true_refusal, kept_among }
 import ./spreading
 import ./spreading_spec { are_well_spread }
 
@@ -20,19 +17,9 @@ pub fn choose_numbers(items: [Item], packing: Packing) -> List<Int> fails NoRoom
     is_best(result, items, rules) and are_well_spread(result, items, rules)
   }
 
-  claim if fails {
-    every rival: [Int] { not is_valid(rival, items, rules) }
-  }
+  claim if fails stretch { is_true_refusal(stretch, items, rules) }
 
-  claim if fails stretch { has_too_little_room(stretch, items, rules) }
-  claim if fails stretch { stops_at_locks(stretch, items) }
-  claim if fails stretch { has_true_cause(stretch, items, rules) }
-
-  var numbers = keeping.keep_most(items, packing) catch stretch {
-    proof keeping.nothing_is_valid(stretch, items, rules)
-    fail stretch
-  }
-
+  var numbers = keeping.keep_most(items, packing)
   spec packed = numbers
   spreading.spread(items, edit numbers, packing)
 

@@ -62,6 +62,14 @@ pub spec fn holds_exactly(count: Int, low: Int, high: Int, rules: Rules) -> Bool
     }
 }
 
+// No numbering is valid, and all that the refusal says about its stretch is true.
+pub spec fn is_true_refusal(stretch: NoRoom, items: [Item], rules: Rules) -> Bool {
+  (every rival: [Int] { not is_valid(rival, items, rules) })
+    and has_too_little_room(stretch, items, rules)
+    and stops_at_locks(stretch, items)
+    and has_true_cause(stretch, items, rules)
+}
+
 // The stretch is hemmed in as NoRoom says, and has more items than it can hold.
 pub spec fn has_too_little_room(stretch: NoRoom, items: [Item], rules: Rules) -> Bool {
   NoRoom { first, last, low, high, room, .. } = stretch

@@ -9,7 +9,6 @@ pub module
 part numbering_spec, theorems
 part proofs/crowding, proofs/renumber, proofs/resuming
 
-import ./keeping
 import ./numbering
 import ./packing { Packing }
 import ./spreading_spec { are_well_spread, leave_room_to_insert, stay_near_at_ends }
@@ -100,14 +99,12 @@ pub fn plan(items: [Item], rules: Rules) -> List<Change> fails NoRoom {
   // A gap at an end of the list is first shortened to match the step.
   claim if succeeds { are_well_spread(applied(result, items), items, rules) }
 
-  // Only an impossible request is refused.
+  // Only an impossible request is refused, and all that the refusal says is true.
   claim if fails {
     every rival: [Int] { not is_valid(rival, items, rules) }
   }
 
-  claim if fails stretch { has_too_little_room(stretch, items, rules) }
-  claim if fails stretch { stops_at_locks(stretch, items) }
-  claim if fails stretch { has_true_cause(stretch, items, rules) }
+  claim if fails stretch { is_true_refusal(stretch, items, rules) }
 
   // Whatever the rules say, no lock is overwritten, and no two items share a number.
   claim if succeeds {
@@ -131,10 +128,7 @@ pub fn plan(items: [Item], rules: Rules) -> List<Change> fails NoRoom {
 
   packing = Packing.new(rules)
   numbers = if items.any(item => item is :moved(_)) {
-    yielding.give_way(items, packing) catch stretch {
-      proof keeping.nothing_is_valid(stretch, items, rules)
-      fail stretch
-    }
+    yielding.give_way(items, packing)
   } else {
     numbering.choose_numbers(items, packing)
   }

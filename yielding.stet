@@ -9,9 +9,7 @@ import ./keeping
 import ./numbering { choose_numbers }
 import ./packing { Packing }
 import ./renumber { Item, NoRoom, Rules }
-import ./renumber {
-  has_number, has_too_little_room, has_true_cause, is_best, is_valid, kept_among, stops_at_locks,
-}
+import ./renumber { has_number, is_best, is_true_refusal, is_valid, kept_among }
 import ./spreading_spec { are_well_spread }
 
 // Returns each item's final number.
@@ -22,9 +20,7 @@ pub fn give_way(items: [Item], packing: Packing) -> List<Int> fails NoRoom {
     is_best(result, items, rules) and are_well_spread(result, items, rules)
   }
 
-  claim if fails stretch { has_too_little_room(stretch, items, rules) }
-  claim if fails stretch { stops_at_locks(stretch, items) }
-  claim if fails stretch { has_true_cause(stretch, items, rules) }
+  claim if fails stretch { is_true_refusal(stretch, items, rules) }
 
   claim if keeping.keep_most(items.map(as_numbered), packing) fails stretch {
     fails same and same == stretch
@@ -61,9 +57,7 @@ fn release_moved(items: [Item], packing: Packing) -> List<Item> fails NoRoom {
     result == items.map(as_new)
   }
 
-  claim if fails stretch { has_too_little_room(stretch, items, rules) }
-  claim if fails stretch { stops_at_locks(stretch, items) }
-  claim if fails stretch { has_true_cause(stretch, items, rules) }
+  claim if fails stretch { is_true_refusal(stretch, items, rules) }
   claim if keeping.keep_most(items.map(as_numbered), packing) fails stretch {
     fails same and same == stretch
   } else {

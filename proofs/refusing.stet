@@ -39,7 +39,7 @@ proof fn packing_is_tightest(room: Int, low: Int, high: Int, rules: Rules) {
   }
 }
 
-pub proof fn nothing_is_valid(stretch: NoRoom, items: [Item], rules: Rules) {
+proof fn nothing_is_valid(stretch: NoRoom, items: [Item], rules: Rules) {
   require has_too_little_room(stretch, items, rules)
   claim every rival: [Int] { not is_valid(rival, items, rules) } by {
     if is_valid(rival, items, rules) {
