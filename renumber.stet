@@ -127,12 +127,9 @@ pub fn plan(items: [Item], rules: Rules) -> List<Change> fails NoRoom {
   claim terminates
 
   packing = Packing.new(rules)
-  numbers = if items.any(item => item is :moved(_)) {
-    yielding.give_way(items, packing)
-  } else {
-    numbering.choose_numbers(items, packing)
-  }
-
+  released = yielding.release_moved(items, packing)
+  numbers = numbering.choose_numbers(released else items, packing)
+  proof yielding.releasing_costs_nothing(numbers, released else items, items, rules)
   proof spreading_spec.spreading_leaves_room(numbers, items, rules)
   proof spreading_spec.spreading_stays_near(numbers, items, rules)
   numbering.changes_between(items, numbers)

@@ -1,7 +1,4 @@
-// Numbers a list that has moved items.
-//
-// They should end up where they would if they were new. That can change more items than necessary,
-// as in 10, moved 25, 30, and then it's left to `keeping` to spare as many of the others as it can.
+// Decides which moved items give way, and releases them, so that they're numbered as new ones.
 
 part proofs/yielding
 
@@ -12,75 +9,49 @@ import ./renumber { Item, NoRoom, Rules }
 import ./renumber { has_number, is_best, is_true_refusal, is_valid, kept_among }
 import ./spreading_spec { are_well_spread }
 
-// Returns each item's final number.
-pub fn give_way(items: [Item], packing: Packing) -> List<Int> fails NoRoom {
+// Returns the list with the moved items that give way as new ones. Returns none if the list should
+// be numbered as it is, because no item is moved, or because numbering the moved ones as new would
+// change more items than necessary, as in 10, moved 25, 30.
+pub fn release_moved(items: [Item], packing: Packing) -> List<Item>? fails NoRoom {
   spec rules = packing.rules
 
-  claim if succeeds {
-    is_best(result, items, rules) and are_well_spread(result, items, rules)
-  }
-
-  claim if fails stretch { is_true_refusal(stretch, items, rules) }
-
-  claim if keeping.keep_most(items.map(as_numbered), packing) fails stretch {
-    fails same and same == stretch
-  } else {
-    succeeds
-  }
-
-  claim if succeeds and choose_numbers(items.map(as_new), packing) returns renewed {
-    if kept_among(renewed, items.map(as_new), 0, items.size)
-        >= kept_among(result, items, 0, items.size) {
-      result == renewed
-    }
-  }
-
-  yielded = release_moved(items, packing)
-  numbers = choose_numbers(yielded, packing)
-  proof releasing_costs_nothing(numbers, yielded, items, rules)
-  proof if choose_numbers(items.map(as_new), packing) returns renewed
-      and kept_among(renewed, items.map(as_new), 0, items.size)
-        >= kept_among(numbers, items, 0, items.size) {
-    keeps_no_more(renewed, items.map(as_new), items, items.size)
-    prove is_best(renewed, items, rules)
-  }
-
-  numbers
-}
-
-// Returns the list with the moved items that give way as new ones.
-fn release_moved(items: [Item], packing: Packing) -> List<Item> fails NoRoom {
-  spec rules = packing.rules
-
-  claim if succeeds { can_keep_as_many(result, items, rules) }
+  claim if succeeds and result is some(released) { can_keep_as_many(released, items, rules) }
   claim if succeeds and can_keep_as_many(items.map(as_new), items, rules) {
-    result == items.map(as_new)
+    (result else items) == items.map(as_new)
   }
 
   claim if fails stretch { is_true_refusal(stretch, items, rules) }
-  claim if keeping.keep_most(items.map(as_numbered), packing) fails stretch {
+
+  // A list with moved items gets the refusal that it would with them as numbered ones.
+  claim if items.any(item => item is :moved(_))
+      and keeping.keep_most(items.map(as_numbered), packing) fails stretch {
     fails same and same == stretch
   } else {
     succeeds
   }
+
+  if not items.any(item => item is :moved(_)) { return none }
 
   // This goes first, so that being moved has no effect on a refusal.
-  best = keeping.keep_most(items.map(as_numbered), packing)
+  most_kept = count_kept(keeping.keep_most(items.map(as_numbered), packing), items)
   proof numbering_moved_changes_nothing(items.map(as_numbered), items, rules)
 
   // A moved item may get its own number as a new one, and the step mustn't decide whether it stays.
   stepless = Packing.new(Rules { ..packing.rules, step: none })
-  prove is_valid(best, items.map(as_new), stepless.rules)
-  wanted = choose_numbers(items.map(as_new), stepless)
-  proof step_is_ignored(wanted, items.map(as_new), items, rules)
-  if count_kept(wanted, items) < count_kept(best, items) { return copy items }
+  numbers_as_new = choose_numbers(items.map(as_new), stepless)
+  proof step_is_ignored(numbers_as_new, items.map(as_new), items, rules)
+
+  // Giving way would cost an extra change, and the fewest changes matter more. With nothing
+  // released, `keeping` still puts as many of those changes as it can on the moved items.
+  if count_kept(numbers_as_new, items) < most_kept { return none }
 
   released = List.filled_by(items.size, index => {
-    if items[index].number() == wanted[index] { items[index] } else { as_new(items[index]) }
+    item = items[index]
+    if item.number() == numbers_as_new[index] { item } else { as_new(item) }
   })
 
-  proof keeps_no_more(wanted, released, items, items.size)
-  prove is_best(wanted, items, rules)
+  proof keeps_no_more(numbers_as_new, released, items, items.size)
+  prove is_best(numbers_as_new, items, rules)
   released
 }
 

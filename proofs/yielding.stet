@@ -43,12 +43,17 @@ proof fn best_stays_best(numbers: [Int], released: [Item], items: [Item], rules:
   keeps_no_more(numbers, released, items, items.size)
 }
 
-proof fn releasing_costs_nothing(numbers: [Int], released: [Item], items: [Item], rules: Rules) {
-  require can_keep_as_many(released, items, rules), is_best(numbers, released, rules)
-  require are_well_spread(numbers, released, rules)
+pub proof fn releasing_costs_nothing(
+  numbers: [Int],
+  released: [Item],
+  items: [Item],
+  rules: Rules,
+) {
+  require released == items or can_keep_as_many(released, items, rules)
+  require is_best(numbers, released, rules), are_well_spread(numbers, released, rules)
   claim is_best(numbers, items, rules), are_well_spread(numbers, items, rules)
 
-  best_stays_best(numbers, released, items, rules)
+  if released != items { best_stays_best(numbers, released, items, rules) }
 }
 
 proof fn numbering_moved_changes_nothing(numbered: [Item], items: [Item], rules: Rules) {
@@ -62,11 +67,11 @@ proof fn numbering_moved_changes_nothing(numbered: [Item], items: [Item], rules:
 
 // If every moved item can be released, then the numbers that were chosen without the step keep none
 // of them, and are among the best.
-proof fn step_is_ignored(wanted: [Int], renewed: [Item], items: [Item], rules: Rules) {
-  require is_best(wanted, renewed, Rules { ..rules, step: none })
+proof fn step_is_ignored(numbers: [Int], renewed: [Item], items: [Item], rules: Rules) {
+  require is_best(numbers, renewed, Rules { ..rules, step: none })
   claim if can_keep_as_many(renewed, items, rules) {
-    is_best(wanted, items, rules) and keep_the_same(wanted, renewed, items, items.size)
+    is_best(numbers, items, rules) and keep_the_same(numbers, renewed, items, items.size)
   }
 
-  if can_keep_as_many(renewed, items, rules) { best_stays_best(wanted, renewed, items, rules) }
+  if can_keep_as_many(renewed, items, rules) { best_stays_best(numbers, renewed, items, rules) }
 }
