@@ -37,8 +37,75 @@ fn Anchor.leaves_room(self, index: Size, limit: Int, packing: Packing) -> Bool {
   @number <= limit and @lowest(index, packing) <= limit
 }
 
-// The end of a chain, and how many of the items that the chain keeps are moved ones.
-type Choice { end: Anchor, moved: Size }
+// A chain's last anchor, and how many moved items the chain keeps after the latest lock.
+type Chain { end: Anchor, moved: Size }
+
+// The chains that are worth extending. One at level k keeps k numbers after the latest lock, or
+// else after the start.
+type Chains {
+  // The end of the chain that leaves the most room at each level. A longer chain never leaves more
+  // room than a shorter one.
+  ends: List<Anchor>,
+  // This stops at the last level where a chain has kept a moved item. It's apart from `ends`, since
+  // wider entries there would slow the search of every list.
+  tallies: List<Tally>,
+}
+
+// How many moved items a level's roomiest chain keeps. The runners-up are the level's chains that
+// leave less room but keep fewer, with the fewest first.
+type Tally { moved: Size = 0, runners_up: List<Chain> = [] }
+
+fn Chains.starting_at(anchor: Anchor) -> Chains { Chains { ends: [anchor], tallies: [] } }
+
+// Counts the levels whose roomiest chain lets the item at `index` have a number no higher than
+// `limit`.
+fn Chains.count_fitting(self, index: Size, limit: Int, packing: Packing) -> Size {
+  proved require @ends.size > 0, are_in_order(@ends, packing.rules)
+  proved require every end in @ends { end.index <= index }
+  claim is_fitting_count(result, @ends, index, limit, packing.rules)
+
+  proof order_at(@ends, index, packing.rules)
+
+  // Most lists are nearly in order, so the longest chain usually fits.
+  longest = @ends.size - 1
+  if @ends[longest].leaves_room(index, limit, packing) { return @ends.size }
+
+  count = @ends[..longest].partition_point(end => end.leaves_room(index, limit, packing))
+  prove @ends[count].packs(index, packing.rules) > limit
+  count
+}
+
+// Of the level's chains that let the item at `index` have a number no higher than `limit`, returns
+// the one that keeps the fewest moved items. The roomiest has to be one of them.
+fn Chains.least_moved(self, level: Size, index: Size, limit: Int, packing: Packing) -> Chain {
+  proved require @can_choose(level, index, limit, packing.rules)
+  claim @has(result, level), result.end.packs(index, packing.rules) <= limit
+
+  tally = @tallies.get(level) else return Chain { end: @ends[level], moved: 0 }
+  others = tally.runners_up
+  too_tight = others.partition_point(other => not other.end.leaves_room(index, limit, packing))
+  others.get(too_tight) else Chain { end: @ends[level], moved: tally.moved }
+}
+
+// Adds a chain that is the first to reach its level, or leaves more room than the others there.
+fn Chains.add(edit self, chain: Chain, level: Size) {
+  proved require level <= @ends.size
+
+  if chain.moved > 0 { @tallies.grow_to(level + 1, Tally {}) }
+  if edit @tallies.get(level) is some(tally) {
+    // The level's other chains are now only worth having if they keep fewer moved items.
+    edit others = tally.runners_up
+    if level < @ends.size and tally.moved < chain.moved {
+      others.push(Chain { end: @ends[level], moved: tally.moved })
+    } else {
+      others.truncate(others.partition_point(other => other.moved < chain.moved))
+    }
+
+    tally.moved = chain.moved
+  }
+
+  if level < @ends.size { @ends[level] = chain.end } else { @ends.push(chain.end) }
+}
 
 // Returns a valid number for each item, with as many as possible unchanged. The others are as low
 // as they can be.
@@ -63,128 +130,55 @@ pub fn keep_most(items: [Item], packing: Packing) -> List<Int> fails NoRoom {
 
   if items.is_empty() { return [] }
   start = Anchor { index: 0, number: packing.rules.low, kept: proof_only(0) }
-
-  // ends[0] is the latest lock, or else the start. Of the chains that keep k more numbers after it,
-  // ends[k] is the end of the one that leaves the most room. A longer chain never leaves more room
-  // than a shorter one.
-  var ends: List<Anchor> = [start]
-
-  // choices[k] has ends[k] last, after any equally long chains that leave less room but keep fewer
-  // moved items. For speed, it's only kept up if there are such items.
-  has_moved = items.any(item => item is :moved(_))
-  var choices: List<List<Choice>> = [[Choice { end: start, moved: 0 }]]
+  var chains = Chains.starting_at(start)
 
   // For each item that has ended a chain, the anchor before it in that chain.
   var previous = List.filled(items.size, start)
 
   for index, item in items {
-    invariant previous.size == items.size and are_ends(ends, items, rules, index)
-    invariant are_linked(ends, previous, items, rules, index)
+    invariant previous.size == items.size and are_ends(chains.ends, items, rules, index)
+    invariant are_linked(chains.ends, previous, items, rules, index)
     invariant are_linked(previous, previous, items, rules, index)
-    invariant is_fixed(ends[0], items, rules)
-    invariant if has_moved { are_choices(choices, ends, previous, items, rules, index) }
+    invariant chains.are_tallied(previous, items, rules, index)
+    invariant is_fixed(chains.ends[0], items, rules)
 
     // This is why the result is the best: no valid numbering ever gets ahead of these chains.
-    invariant match_every_rival(ends, items, rules, index)
+    invariant match_every_rival(chains.ends, items, rules, index)
 
-    proof skipping(ends, items, rules, index)
+    proof skipping(chains.ends, items, rules, index)
     number = item.number() else continue
     if not packing.allows(number) {
       if item is :locked(_) { fail forbidden_lock(index, number, packing) }
       continue
     }
 
-    fitting = count_fitting(ends, index, number, packing)
+    fitting = chains.count_fitting(index, number, packing)
     if fitting == 0 {
-      if item is :locked(_) { fail crowded(ends[0], index, number, packing) }
+      if item is :locked(_) { fail crowded(chains.ends[0], index, number, packing) }
       continue
     }
 
-    anchor = Anchor { index, number, kept: proof_only(ends[fitting - 1].kept + 1) }
-    spec before = ends
-    previous[index] = if has_moved {
-      link(anchor, item, fitting, edit choices, packing)
-    } else {
-      ends[fitting - 1]
-    }
+    shorter = chains.least_moved(fitting - 1, index, number, packing)
+    previous[index] = shorter.end
+    anchor = Anchor { index, number, kept: proof_only(shorter.end.kept + 1) }
 
+    // Every numbering keeps a lock, so the chains without it are dropped.
+    spec before = chains.ends
     if item is :locked(_) {
-      ends = [anchor]
-    } else if fitting == ends.size {
-      ends.push(anchor)
+      chains = Chains.starting_at(anchor)
     } else {
-      ends[fitting] = anchor
+      chains.add(Chain { end: anchor, moved: shorter.moved + Int(item is :moved(_)) }, fitting)
     }
 
-    proof extending(before, ends, anchor, fitting, items, rules)
+    proof extending(before, chains.ends, anchor, fitting, items, rules)
   }
 
-  fitting = count_fitting(ends, items.size - 1, packing.rules.high, packing)
-  if fitting == 0 {
-    fail crowded(ends[0], items.size - 1, packing.rules.high, packing)
-  }
+  (last, high) = (items.size - 1, packing.rules.high)
+  fitting = chains.count_fitting(last, high, packing)
+  if fitting == 0 { fail crowded(chains.ends[0], last, high, packing) }
 
-  end = if has_moved {
-    least_moved(choices[fitting - 1], items.size - 1, packing.rules.high, packing).end
-  } else {
-    ends[fitting - 1]
-  }
-
-  pack_chain(end, previous, proof_only(items), packing)
-}
-
-// Adds the item's anchor to the best of choices[fitting - 1], and returns the anchor before it.
-fn link(
-  anchor: Anchor,
-  item: Item,
-  fitting: Size,
-  edit choices: List<List<Choice>>,
-  packing: Packing,
-) -> Anchor {
-  proved require 0 < fitting <= choices.size,
-    can_choose(choices[fitting - 1], anchor.index, anchor.number, packing.rules)
-
-  best = least_moved(choices[fitting - 1], anchor.index, anchor.number, packing)
-  choice = Choice { end: anchor, moved: best.moved + Int(item is :moved(_)) }
-  if item is :locked(_) {
-    choices = [[choice]]
-  } else if fitting == choices.size {
-    choices.push([choice])
-  } else {
-    // The new chain leaves the most room, so another is only worth having if it keeps fewer.
-    edit others = choices[fitting]
-    others.truncate(others.partition_point(other => other.moved < choice.moved))
-    others.push(choice)
-  }
-
-  best.end
-}
-
-// Of the chains that let the item at `index` have a number no higher than `limit`, returns the one
-// that keeps the fewest moved items. The last always has room.
-fn least_moved(choices: [Choice], index: Size, limit: Int, packing: Packing) -> Choice {
-  proved require can_choose(choices, index, limit, packing.rules)
-  claim choices.has(result), result.end.packs(index, packing.rules) <= limit
-
-  others = choices[..choices.size - 1]
-  choices[others.partition_point(other => not other.end.leaves_room(index, limit, packing))]
-}
-
-// Counts the chains that let the item at `index` have a number no higher than `limit`.
-fn count_fitting(ends: [Anchor], index: Size, limit: Int, packing: Packing) -> Size {
-  proved require are_in_order(ends, packing.rules), every end in ends { end.index <= index }
-  claim is_fitting_count(result, ends, index, limit, packing.rules)
-
-  proof order_at(ends, index, packing.rules)
-
-  // Most lists are nearly in order, so the longest chain usually fits.
-  if ends.last() is some(longest) and longest.leaves_room(index, limit, packing) {
-    return ends.size
-  }
-
-  count = ends.partition_point(end => end.leaves_room(index, limit, packing))
-  prove count == ends.size or ends[count].packs(index, packing.rules) > limit
-  count
+  best = chains.least_moved(fitting - 1, last, high, packing)
+  pack_chain(best.end, previous, proof_only(items), packing)
 }
 
 // Follows a chain back from its end, and packs each item against the anchor before it.
@@ -223,7 +217,10 @@ fn pack_chain(
       )
 
     spec before = numbers
-    numbers[index] = Int(anchor.lowest(index, packing))
+
+    // A kept item needs no packing. The anchor at index 0 may be the start, which keeps nothing.
+    is_kept = index == anchor.index and index > 0
+    numbers[index] = if is_kept { anchor.number } else { Int(anchor.lowest(index, packing)) }
     proof one_more_kept(before, numbers, items, index)
     if index == anchor.index { anchor = previous[index] }
   }

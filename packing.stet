@@ -127,8 +127,9 @@ fn sort_into_lanes(reserved: [Int], spacing: Spacing) -> List<Obstacle> {
   obstacles
 }
 
-// The first reserved number that items packed upward from `start` would land on.
-fn first_hit(start: i128, obstacles: [Obstacle], spacing: Spacing) -> Hit? {
+// The first reserved number that items packed upward from `start` would land on. It's inline
+// because `lowest` calls it in the innermost loop.
+inline fn first_hit(start: i128, obstacles: [Obstacle], spacing: Spacing) -> Hit? {
   proved require are_sorted(obstacles)
   claim is_first_in_lane(result, start, obstacles, spacing)
 

@@ -68,29 +68,37 @@ spec fn are_ends(ends: [Anchor], items: [Item], rules: Rules, done: Int) -> Bool
     and has_no_locks(items, ends[0].first_after(), done)
 }
 
-// Each choice could stand in for the one of `ends` whose chain is as long, apart from its room.
-spec fn are_choices(
-  choices: [List<Choice>],
-  ends: [Anchor],
+// Each runner-up could stand in for the one of `ends` at its level, apart from its room.
+spec fn Chains.are_tallied(
+  self,
   previous: [Anchor],
   items: [Item],
   rules: Rules,
   done: Int,
 ) -> Bool {
-  choices.size == ends.size and every k, level in choices {
-    level.size > 0 and level[level.size - 1].end == ends[k] and every choice in level {
-      choice.end.kept == ends[k].kept
-        and choice.moved <= choice.end.first_after()
-        and ends[0].first_after() <= choice.end.first_after() <= done
-        and is_linked(choice.end, previous, items, rules)
+  @tallies.size <= @ends.size and every level, tally in @tallies {
+    tally.moved <= level and every chain in tally.runners_up {
+      chain.end.kept == @ends[level].kept
+        and chain.moved <= level
+        and @ends[0].first_after() <= chain.end.first_after() <= done
+        and is_linked(chain.end, previous, items, rules)
     }
   }
 }
 
-spec fn can_choose(choices: [Choice], index: Int, limit: Int, rules: Rules) -> Bool {
-  choices.size > 0
-    and choices[choices.size - 1].end.packs(index, rules) <= limit
-    and every choice in choices { choice.end.index <= index }
+spec fn Chains.has(self, chain: Chain, level: Int) -> Bool {
+  if not (0 <= level < @ends.size) { return false }
+  if level >= @tallies.size { return chain.end == @ends[level] and chain.moved == 0 }
+  tally = @tallies[level]
+  (chain.end == @ends[level] and chain.moved == tally.moved) or tally.runners_up.has(chain)
+}
+
+spec fn Chains.can_choose(self, level: Int, index: Int, limit: Int, rules: Rules) -> Bool {
+  0 <= level < @ends.size
+    and @ends[level].packs(index, rules) <= limit
+    and if level < @tallies.size {
+      every chain in @tallies[level].runners_up { chain.end.index <= index }
+    }
 }
 
 spec fn is_fitting_count(count: Int, ends: [Anchor], index: Int, limit: Int, rules: Rules) -> Bool {
