@@ -17,24 +17,22 @@ const round_units: List<Int> =
 
 // Where a gap's items may go: on multiples of `unit`, and both `spacing` and `margin` from their
 // neighbors. The spacing is a plain difference, and the margin is a distance along the gap.
-type Grid { unit: Int, spacing: Spacing, margin: i128 }
+type Grid { unit: Int, spacing: Spacing, margin: i128, level: ProofOnly<Int> }
 
 // The lowest number that is far enough above `previous`.
-fn Grid.lowest_after(self, previous: i128, gap: Gap, level: ProofOnly<Int>) -> i128 {
-  proved require @is_at(level, gap.run), gap.below <= previous <= gap.above
-  claim is_lowest_after(result, previous, level, gap.run)
+fn Grid.lowest_after(self, previous: i128, gap: Gap) -> i128 {
+  proved require @is_for(gap.run), gap.below <= previous <= gap.above
+  claim is_lowest_after(result, previous, @level, gap.run)
 
   clear = gap.number_at(gap.distance_to(previous) + @margin)
-  proof clearing_above(previous, clear, level, gap.run)
+  proof clearing_above(previous, clear, @level, gap.run)
   max(previous + @spacing, clear)
 }
 
 // The highest number that is far enough below `next`.
-fn Grid.highest_before(self, next: i128, gap: Gap, level: ProofOnly<Int>) -> i128 {
-  proved require @is_at(level, gap.run),
-    gap.run.are_apart(gap.below, next, level),
-    next <= gap.above
-  claim is_highest_before(result, next, level, gap.run), result <= next - @spacing
+fn Grid.highest_before(self, next: i128, gap: Gap) -> i128 {
+  proved require @is_for(gap.run), gap.run.are_apart(gap.below, next, @level), next <= gap.above
+  claim is_highest_before(result, next, @level, gap.run), result <= next - @spacing
 
   clear = gap.number_at(gap.distance_to(next) - @margin)
   min(next - @spacing, clear)
@@ -133,22 +131,47 @@ fn spread_at_end(edit numbers: [Int], whole: Gap, end: ListEnd, packing: Packing
   spread_in_gap(edit numbers, gap, packing)
 }
 
+// Takes numbers that are packed against the gap's lower neighbor, and spreads them through it.
 fn spread_in_gap(edit numbers: [Int], gap: Gap, packing: Packing) {
-  spec rules = packing.rules
   spec run = gap.run
 
-  proved require run.count == numbers.size, run.rules == rules, is_in_range(run)
+  proved require run.count == numbers.size, run.rules == packing.rules, is_in_range(run)
   proved require fill_gap(numbers, run), is_packed_run(numbers, run)
   claim fill_gap(numbers, run), run.is_well_spread(numbers)
 
-  spacing = packing.rules.spacing
-  width = gap.distance_to(gap.above)
-  steps = numbers.size + 1
+  steps = EvenSteps { width: gap.distance_to(gap.above), count: numbers.size + 1 }
+  grid = pack_on_roundest_grid(edit numbers, gap, steps, packing)
+  move_toward_even_positions(edit numbers, gap, steps, grid, packing)
+}
+
+// A gap's width, cut into one more step than it has items. A step needn't be a whole number.
+type EvenSteps { width: i128, count: Int }
+
+// Half of a step, rounded up, since a margin that was rounded down would be less than half.
+fn EvenSteps.half(self) -> i128 { (@width - 1) / (2 * @count) + 1 }
+
+// The length of the first `taken` steps, to the nearest whole number. An exact half goes down, as
+// other ties do, so what's added before dividing is the most that is less than half of the count.
+fn EvenSteps.length_of(self, taken: Int) -> i128 { (@width * taken + (@count - 1) / 2) / @count }
+
+// Finds the roundest grid that the items fit on, and leaves them as low as they can be on it.
+fn pack_on_roundest_grid(
+  edit numbers: [Int],
+  gap: Gap,
+  steps: EvenSteps,
+  packing: Packing,
+) -> Grid {
+  spec run = gap.run
+
+  proved require run.count == numbers.size, run.rules == packing.rules, is_in_range(run)
+  proved require fill_gap(numbers, run), is_packed_run(numbers, run), steps.are_for(run)
+  claim result.is_for(run), 0 <= result.level <= top_level, run.fits_nothing_rounder(result.level)
+  claim run.is_on_grid(numbers, result.level), are_lowest(numbers, result.level, run)
 
   // A round number is worth giving up half of an even step for, but no more, since a number that
   // hugs its neighbor leaves no room for the next insertion.
-  half_step = (width - 1) / (2 * steps) + 1
-  var grid = Grid { unit: 1, spacing, margin: 0 }
+  (spacing, margin) = (packing.rules.spacing, steps.half())
+  var grid = Grid { unit: 1, spacing, margin: 0, level: proof_only(0) }
   proof packed_is_lowest(numbers, run)
 
   // Whatever fits on a grid also fits on the finer ones, so a binary search finds the roundest.
@@ -157,22 +180,45 @@ fn spread_in_gap(edit numbers: [Int], gap: Gap, packing: Packing) {
     invariant 0 <= level < too_round <= top_level + 1, run.fits_nothing_rounder(too_round - 1)
 
     // `grid` is the one at `level`, and every item is on it.
-    invariant grid.is_at(level, run), run.is_on_grid(numbers, level)
+    invariant grid.level == level, grid.is_for(run), run.is_on_grid(numbers, level)
 
     // The items are as low as they can be on the roundest grid that is known to fit.
     invariant are_lowest(numbers, level, run)
 
     middle = (level + too_round) / 2
-    rounder = Grid { unit: round_units[middle - 1], spacing, margin: half_step }
+    rounder = Grid { unit: round_units[middle - 1], spacing, margin, level: proof_only(middle) }
     proof units_are_listed(middle - 1)
-    if pack_on_grid(numbers.size, gap, rounder, proof_only(middle), packing) is some(packed) {
-      numbers.copy_from(packed)
+    if pack_on_grid(numbers.size, gap, rounder, packing) is some(lowest) {
+      numbers.copy_from(lowest)
       grid = rounder
       level = middle
     } else {
       proof nothing_rounder_fits(middle - 1, run)
       too_round = middle
     }
+  }
+
+  grid
+}
+
+// Takes numbers that are as low as they can be on the grid. From the last back, it moves each as
+// near to its even position as the one after it allows.
+fn move_toward_even_positions(
+  edit numbers: [Int],
+  gap: Gap,
+  steps: EvenSteps,
+  grid: Grid,
+  packing: Packing,
+) {
+  spec run = gap.run
+  spec level = grid.level
+
+  proved require numbers.size > 0, run.rules == packing.rules, is_in_range(run)
+  proved require steps.are_for(run), grid.is_for(run)
+  proved require run.is_on_grid(numbers, level), are_lowest(numbers, level, run)
+  claim run.is_on_grid(numbers, level)
+  claim every index, number in numbers {
+    run.is_nearest(index, number, numbers.get(index + 1) else run.above, level)
   }
 
   // Each item only moves up, so those before it still fit.
@@ -186,9 +232,9 @@ fn spread_in_gap(edit numbers: [Int], gap: Gap, packing: Packing) {
       run.is_nearest(later, numbers[later], numbers.get(later + 1) else run.above, level)
     }
 
-    even = gap.number_at((width * (index + 1) + numbers.size / 2) / steps)
-    highest = grid.highest_before(next, gap, proof_only(level))
-    prove numbers[index] <= highest <= rules.high
+    even = gap.number_at(steps.length_of(index + 1))
+    highest = grid.highest_before(next, gap)
+    prove numbers[index] <= highest <= packing.rules.high
     spec before = numbers
     numbers[index] = nearest_free(even, numbers[index], Int(highest), grid.unit, packing)
     proof moving_up(before, numbers, index, next, level, run)
@@ -198,18 +244,13 @@ fn spread_in_gap(edit numbers: [Int], gap: Gap, packing: Packing) {
 }
 
 // Returns the lowest numbers that `count` items can have on the grid, or none if they don't fit.
-fn pack_on_grid(
-  count: Size,
-  gap: Gap,
-  grid: Grid,
-  level: ProofOnly<Int>,
-  packing: Packing,
-) -> List<Int>? {
+fn pack_on_grid(count: Size, gap: Gap, grid: Grid, packing: Packing) -> List<Int>? {
   spec rules = packing.rules
   spec run = gap.run
+  spec level = grid.level
 
   proved require count > 0, run.count == count, run.rules == rules, is_in_range(run)
-  proved require grid.is_at(level, run), run.are_apart(run.below, run.above, level)
+  proved require grid.is_for(run), run.are_apart(run.below, run.above, level)
   claim if result is some(numbers) {
     run.is_on_grid(numbers, level) and are_lowest(numbers, level, run)
   }
@@ -219,7 +260,7 @@ fn pack_on_grid(
   }
 
   var numbers = List<Int>(), previous = gap.below
-  highest = grid.highest_before(gap.above, gap, level)
+  highest = grid.highest_before(gap.above, gap)
   for done in 0..count {
     invariant numbers.size == done, previous == if done > 0 { numbers[done - 1] } else { gap.below }
     invariant gap.below <= previous <= gap.above, run.keep_to_grid(numbers, level)
@@ -227,7 +268,7 @@ fn pack_on_grid(
     // This is why nothing fits if these don't.
     invariant are_lowest(numbers, level, run)
 
-    lowest = grid.lowest_after(previous, gap, level)
+    lowest = grid.lowest_after(previous, gap)
     var number = lowest + (-lowest).floor_mod(grid.unit)
     proof rounding_up(lowest, grid.unit)
     while number <= highest and packing.is_reserved(Int(number)) {
@@ -295,17 +336,17 @@ pub spec fn still_keep(after: [Int], before: [Int], items: [Item]) -> Bool {
   }
 }
 
-// Each run of changed items in `packed` that ends before `done` is well spread in `numbers`.
+// Each run of changed items in `start` that ends before `done` is well spread in `numbers`.
 pub spec fn are_spread_before(
   done: Int,
   numbers: [Int],
-  packed: [Int],
+  start: [Int],
   items: [Item],
   rules: Rules,
 ) -> Bool {
   every end in 0..done {
     every first in 0..end {
-      if is_run(first, end, packed, items) { is_well_spread_between(first, end, numbers, rules) }
+      if is_run(first, end, start, items) { is_well_spread_between(first, end, numbers, rules) }
     }
   }
 }

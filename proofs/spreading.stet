@@ -2,8 +2,12 @@
 
 part of spreading
 
-spec fn Grid.is_at(self, level: Int, run: Run) -> Bool {
-  @unit == unit_at(level) and @spacing == run.rules.spacing and @margin == run.margin_at(level)
+spec fn Grid.is_for(self, run: Run) -> Bool {
+  @unit == unit_at(@level) and @spacing == run.rules.spacing and @margin == run.margin_at(@level)
+}
+
+spec fn EvenSteps.are_for(self, run: Run) -> Bool {
+  @width == run.width() and @count == run.count + 1
 }
 
 // No numbers on the same grid put any of the first items lower.
@@ -175,18 +179,18 @@ proof fn one_more_spread(
   to: Int,
   before: [Int],
   after: [Int],
-  packed: [Int],
+  start: [Int],
   items: [Item],
   rules: Rules,
 ) {
   require 0 <= from <= to <= items.size,
     before.size == items.size,
     after.size == items.size,
-    packed.size == items.size
-  require are_spread_before(from, before, packed, items, rules)
+    start.size == items.size
+  require are_spread_before(from, before, start, items, rules)
   require every index in 0..from { after[index] == before[index] }
-  require from == 0 or has_number(items[from - 1], packed[from - 1])
-  require every index in from..to { not has_number(items[index], packed[index]) }
+  require from == 0 or has_number(items[from - 1], start[from - 1])
+  require every index in from..to { not has_number(items[index], start[index]) }
   require from == to or is_well_spread_between(from, to, after, rules)
-  claim are_spread_before(to + 1, after, packed, items, rules)
+  claim are_spread_before(to + 1, after, start, items, rules)
 }
