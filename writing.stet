@@ -50,7 +50,10 @@ pub fn order_writes(items: [Item], changes: [Change], rules: Rules, spare: Int?)
   moves = Moves.new(items, changes, holders)
   var progress = Progress { writes: [], numbers: moves.from, start: proof_only(moves.from) }
   parking = find_parking(holders, rules, spare, proof_only(from))
-  write_rings(edit progress, moves, parking, find_spare_in_use(holders, spare))
+  write_rings(edit progress, moves, parking) catch unparked {
+    fail NoParking { index: unparked.index, spare: find_spare_in_use(holders, spare) }
+  }
+
   write_chains(edit progress, moves)
   progress.writes
 }
@@ -137,10 +140,12 @@ fn Progress.has_finished(self, index: Size, moves: Moves) -> Bool {
   @numbers[index] == moves.to[index]
 }
 
+// The item at `index` has to be parked, and there's no parking number.
+type Unparked { index: Size }
+
 // A ring ends up with the same numbers that it began with, so the parking number is free again for
-// the next ring, and for a chain that needs it. `spare` is only for the refusal.
-fn write_rings(edit progress: Progress, moves: Moves, parking: Int?, spare: SpareInUse?)
-    fails NoParking {
+// the next ring, and for a chain that needs it.
+fn write_rings(edit progress: Progress, moves: Moves, parking: Int?) fails Unparked {
   proved require progress.is_at_rest(moves), progress.numbers == moves.from, progress.writes == []
   proved require if parking is some(number) { is_free(number, moves.from) }
   claim if succeeds {
@@ -148,8 +153,8 @@ fn write_rings(edit progress: Progress, moves: Moves, parking: Int?, spare: Spar
   }
 
   claim if succeeds { moves.only_park_on(parking, progress.writes) }
-  claim if fails ring {
-    parking is none and is_parked_first(ring.index, moves.from, moves.to) and ring.spare == spare
+  claim if fails unparked {
+    parking is none and is_parked_first(unparked.index, moves.from, moves.to)
   }
 
   var seen = List.filled(moves.to.size, false)
@@ -167,7 +172,7 @@ fn write_rings(edit progress: Progress, moves: Moves, parking: Int?, spare: Spar
     parked = find_farthest(ring, moves)
     proof only_one_parks(ring, ring[parked], moves)
     proof if parking is none { first_ring_parks_first(ring, ring[parked], moves) }
-    number = parking else fail NoParking { index: ring[parked], spare }
+    number = parking else fail Unparked { index: ring[parked] }
     write_ring(edit progress, ring[parked..] + ring[..parked], number, moves)
   }
 }
