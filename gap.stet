@@ -5,7 +5,8 @@
 
 part proofs/gap
 
-import ./packing { Packing, is_ascending }
+import ./packing { Packing }
+import ./renumber { is_ascending }
 import ./spreading_spec { Run, shortening_above, shortening_below }
 
 pub type Gap {

@@ -33,6 +33,12 @@ pub spec fn is_best(numbers: [Int], items: [Item], rules: Rules) -> Bool {
   }
 }
 
+internal spec fn is_ascending(numbers: [Int]) -> Bool {
+  every j in 0..numbers.size {
+    every i in 0..j { numbers[i] < numbers[j] }
+  }
+}
+
 pub spec fn is_allowed(number: Int, rules: Rules) -> Bool {
   rules.low <= number <= rules.high and not rules.reserved.has(number)
 }

@@ -7,7 +7,7 @@
 
 part proofs/packing
 
-import ./renumber { Rules, Spacing }
+import ./renumber { Rules, Spacing, is_ascending }
 
 pub type Packing {
   pub readonly rules: Rules,

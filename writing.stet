@@ -8,6 +8,7 @@ part proofs/writing
 
 import ./renumber {
   Change, Item, NoParking, RepeatedNumber, Rules, SpareInUse, Write, applied, are_real,
+  is_ascending,
 }
 import ./writing_spec {
   accounts_for_spare, are_safe, can_park_on, count_unfinished, distance_moved, go_straight_or_park,
@@ -19,7 +20,7 @@ import ./writing_spec {
 // Each item's old number and its final one, and the other item that starts with that final one.
 type Moves { from: List<Int?>, to: List<Int>, blockers: List<Size?> }
   claim @from.size == @to.size and @blockers.size == @to.size
-  claim has_no_repeats(@from) and are_rising(@to)
+  claim has_no_repeats(@from) and is_ascending(@to)
   claim every index, blocker in @blockers { is_blocker(blocker, index, @from, @to) }
 
 // The writes so far, and each item's number once they've been made.
@@ -31,7 +32,7 @@ pub fn order_writes(items: [Item], changes: [Change], rules: Rules, spare: Int?)
   spec from = old_numbers(items)
   spec to = applied(changes, items)
 
-  proved require are_real(changes, items), are_rising(to)
+  proved require are_real(changes, items), is_ascending(to)
   claim if succeeds { are_safe(result, from) and reach(result, from, to) }
   claim if succeeds { go_straight_or_park(result, from, to, rules, spare) }
   claim if fails RepeatedNumber(repeat) {
@@ -104,7 +105,7 @@ fn find_spare_in_use(holders: Map<Int, Size>, spare: Int?) -> SpareInUse? {
 }
 
 fn Moves.new(items: [Item], changes: [Change], holders: Map<Int, Size>) -> Moves {
-  proved require are_real(changes, items), are_rising(applied(changes, items))
+  proved require are_real(changes, items), is_ascending(applied(changes, items))
   proved require are_holders(holders, old_numbers(items), items.size)
   claim result.from == old_numbers(items), result.to == applied(changes, items)
 

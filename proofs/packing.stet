@@ -14,12 +14,6 @@ pub proof fn packing_resumes(rules: Rules, start: Int, done: Int, more: Int) {
   claim packed(rules, start, done + more) == packed(rules, packed(rules, start, done), more)
 }
 
-pub spec fn is_ascending(numbers: [Int]) -> Bool {
-  every j in 0..numbers.size {
-    every i in 0..j { numbers[i] < numbers[j] }
-  }
-}
-
 spec fn has_same_numbers(one: [Int], other: [Int]) -> Bool {
   (every number in one { other.has(number) }) and every number in other { one.has(number) }
 }

@@ -13,12 +13,6 @@ spec fn are_holders(holders: Map<Int, Size>, numbers: [Int?], done: Int) -> Bool
     }
 }
 
-spec fn are_rising(numbers: [Int]) -> Bool {
-  every j in 0..numbers.size {
-    every i in 0..j { numbers[i] < numbers[j] }
-  }
-}
-
 spec fn is_blocker(blocker: Size?, index: Int, from: [Int?], to: [Int]) -> Bool {
   0 <= index < to.size
     and if blocker is some(other) {
