@@ -19,6 +19,12 @@ pub proof fn moved_items_give_way(items: [Item], renewed: [Item], rules: Rules) 
   require plan(renewed, rules).size <= plan(items, rules).size
 
   claim applied(plan(items, rules), items) == applied(plan(renewed, rules), renewed)
+
+  prove renewed == items.map(yielding.as_new)
+
+  if plan(items, rules) returns ours and plan(renewed, rules) returns theirs {
+    yielding.all_can_give_way(applied(theirs, renewed), applied(ours, items), renewed, items, rules)
+  }
 }
 
 // Passing numbered items as moved never affects whether changes are refused, or what the refusal

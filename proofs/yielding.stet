@@ -56,6 +56,23 @@ pub proof fn releasing_costs_nothing(
   if released != items { best_stays_best(numbers, released, items, rules) }
 }
 
+// If a numbering of the released list keeps as many as the best does, then it's among the best.
+pub proof fn all_can_give_way(
+  numbers: [Int],
+  best: [Int],
+  released: [Item],
+  items: [Item],
+  rules: Rules,
+) {
+  require is_released(released, items), is_valid(numbers, released, rules)
+  require is_best(best, items, rules)
+  require kept_among(numbers, released, 0, items.size) >= kept_among(best, items, 0, items.size)
+  claim can_keep_as_many(released, items, rules)
+
+  keeps_no_more(numbers, released, items, items.size)
+  prove is_best(numbers, items, rules)
+}
+
 proof fn numbering_moved_changes_nothing(numbered: [Item], items: [Item], rules: Rules) {
   require numbered.size == items.size,
     every index, item in items { numbered[index] == as_numbered(item) }
