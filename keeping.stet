@@ -125,6 +125,7 @@ pub fn keep_most(items: [Item], packing: Packing) -> List<Int> fails NoRoom {
   }
 
   claim if fails stretch { is_true_refusal(stretch, items, rules) } by {
+    // Any valid numbering would have to fit this stretch.
     if fails stretch { nothing_is_valid(stretch, items, rules) }
   }
 

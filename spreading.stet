@@ -25,7 +25,6 @@ fn Grid.lowest_after(self, previous: i128, gap: Gap) -> i128 {
   claim is_lowest_after(result, previous, @level, gap.run)
 
   clear = gap.number_at(gap.distance_to(previous) + @margin)
-  proof clearing_above(previous, clear, @level, gap.run)
   max(previous + @spacing, clear)
 }
 
@@ -228,6 +227,8 @@ fn move_toward_even_positions(
     invariant run.is_on_grid(numbers, level)
     invariant next == if index < numbers.size { numbers[index] } else { gap.above }
     invariant every earlier in 0..index { numbers[earlier] == lowest[earlier] }
+
+    // An item that has been placed is finished, since the one after it never moves again.
     invariant every later in index..numbers.size {
       run.is_nearest(later, numbers[later], numbers.get(later + 1) else run.above, level)
     }

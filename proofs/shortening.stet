@@ -98,7 +98,6 @@ pub proof fn narrow_gap_stays(run: Run) {
 
   claim run.ending_list() == run, run.starting_list() == run
 
-  prove run.wanted_width() >= 2 * spacing
   width_up_to(run, run.above)
   prove every above in run.below..run.above {
     Run { ..run, above }.width() < run.wanted_width()
@@ -111,7 +110,6 @@ pub proof fn narrow_gap_stays(run: Run) {
   } by {
     width_down_to(run, below)
     measuring_edge(run, run.below + spacing - 1)
-    distances_rise(run, run.below + spacing - 1, below + spacing - 1)
   }
 
   // So the search upward runs all the way to the gap's own end.

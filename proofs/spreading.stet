@@ -33,12 +33,6 @@ spec fn is_lowest_after(lowest: Int, previous: Int, level: Int, run: Run) -> Boo
   every number: Int { (number >= lowest) == run.are_apart(previous, number, level) }
 }
 
-proof fn clearing_above(previous: Int, clear: Int, level: Int, run: Run) {
-  require previous >= run.below, clear >= run.below, not run.skips(clear)
-  require run.distance_to(clear) == run.distance_to(previous) + run.margin_at(level)
-  claim is_lowest_after(max(previous + run.rules.spacing, clear), previous, level, run)
-}
-
 // An item can move up the grid, as long as it stays far enough below the next.
 proof fn moving_up(before: [Int], after: [Int], index: Int, next: Int, level: Int, run: Run) {
   require run.is_on_grid(before, level), 0 <= index < before.size, after.size == before.size

@@ -70,7 +70,6 @@ pub proof fn all_can_give_way(
   claim can_keep_as_many(released, items, rules)
 
   keeps_no_more(numbers, released, items, items.size)
-  prove is_best(numbers, items, rules)
 }
 
 proof fn numbering_moved_changes_nothing(numbered: [Item], items: [Item], rules: Rules) {
